@@ -1,0 +1,13 @@
+# Notes
+
+## Open questions about the spec
+- **What is an isolated stitch?** We take it to be one that touches no other stitch of its band, not even diagonally. So the single yellow eye of a flower isn't isolated, but a free dot is. A stitch that a mirror cuts off from the rest of its own thread is a *stray*, and corners with strays are avoided next.
+- **How can a one-way strip, such as a vine, have opposite sides that mirror each other?** We turn every strip round at the middle of each side, so all four corners are alike. On a symmetric strip, a well-placed turn can't be seen.
+- **Is "the cloth available" the whole piece?** We take it to be the part that may be stitched, so the stitcher leaves out the margin for mounting.
+
+## Rules that must always hold
+1. The left side mirrors the right, and the top mirrors the bottom, stitch for stitch.
+2. No band covers any of the verse, or of another band.
+3. The frame stays on the cloth, and is only refused if it really can't fit.
+4. If a strip has a corner with no isolated stitches, I get such a corner.
+5. The total for each thread is the number of its symbols on the chart.
