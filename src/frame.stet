@@ -1,0 +1,105 @@
+// The geometry of a frame: bands nested around the verse, and the stitch at each square.
+//
+// Squares are counted from the verse's top left one, so those above it or to its left are negative.
+import ./strip { Cut, Strip, ThreadId }
+
+// A distance in stitches, for each axis.
+pub data Extent { across: Size, down: Size }
+
+pub fn Extent.fits_in(self, room: Extent) -> Bool { @across <= room.across and @down <= room.down }
+
+// Returns this size with `border` added on all four sides.
+pub fn Extent.with_border(self, border: Extent) -> Extent {
+  Extent { across: @across + 2 * border.across, down: @down + 2 * border.down }
+}
+
+// `reach` is the distance from the frame's opening to this band's outer edge.
+pub data Band { strip: Strip, cut: Cut, reach: Extent }
+
+pub type Frame {
+  pub readonly verse: Extent,
+  // The space that the bands are centered on. It starts at the verse's top left square.
+  pub readonly opening: Extent,
+  pub readonly bands: List<Band>,  // innermost first
+  pub readonly reach: Extent,      // that of the outermost band
+}
+  claim @verse.fits_in(@opening)
+  claim every band in @bands { clears(band, 0, 0) and band.reach.fits_in(@reach) }
+  claim every outer in 0..@bands.size {
+    every inner in 0..outer {
+      clears(@bands[outer], @bands[inner].reach.across, @bands[inner].reach.down)
+    }
+  }
+
+// Whether the band's inner edge is at least this far from the opening.
+spec fn clears(band: Band, across: Int, down: Int) -> Bool {
+  band.reach.across - band.strip.rows.size >= across
+    and band.reach.down - band.strip.rows.size >= down
+}
+
+// Returns a frame with no bands yet.
+pub fn Frame.new(verse: Extent, opening: Extent) -> Frame {
+  require verse.fits_in(opening)
+
+  Frame { verse, opening, bands: [], reach: Extent { across: 0, down: 0 } }
+}
+
+// Returns the reach of a band that's laid `gap` beyond `inner`.
+pub fn reach_beyond(inner: Extent, gap: Extent, strip: Strip) -> Extent {
+  Extent {
+    across: inner.across + gap.across + strip.height(),
+    down: inner.down + gap.down + strip.height(),
+  }
+}
+
+// Adds a band around the others, with `gap` of bare cloth inside it.
+pub fn Frame.add(edit self, strip: Strip, cut: Cut, gap: Extent) {
+  @reach = reach_beyond(@reach, gap, strip)
+  @bands.push(Band { strip, cut, reach: @reach })
+}
+
+pub fn Frame.size(self) -> Extent { @opening.with_border(@reach) }
+
+// Returns how far `position` is inside the nearer end of a band's side. It's negative beyond it.
+fn inset(position: Int, opening: Size, reach: Size) -> Int {
+  reach + min(position, opening - 1 - position)
+}
+
+// Whether the square is part of the band, with or without a stitch.
+fn Band.covers(self, opening: Extent, x: Int, y: Int) -> Bool {
+  depth = min(inset(x, opening.across, @reach.across), inset(y, opening.down, @reach.down))
+  0 <= depth < @strip.height()
+}
+
+// Measuring from the nearest corner mirrors each side at its middle, and taking the smaller
+// distance as the row mirrors the strip on that corner's diagonal.
+fn Band.thread_at(self, opening: Extent, x: Int, y: Int) -> ThreadId? {
+  from_side = inset(x, opening.across, @reach.across)
+  from_end = inset(y, opening.down, @reach.down)
+  @strip.at(@cut.cell(min(from_side, from_end), max(from_side, from_end)))
+}
+
+pub fn Frame.thread_at(self, x: Int, y: Int) -> ThreadId? {
+  // Nothing is stitched over the verse.
+  claim if 0 <= x < @verse.across and 0 <= y < @verse.down { result is none }
+
+  for band in @bands {
+    if band.covers(@opening, x, y) { return band.thread_at(@opening, x, y) }
+  }
+
+  none
+}
+
+pub proof fn opposite_sides_mirror(frame: Frame, x: Int, y: Int, far_x: Int, far_y: Int) {
+  require x + far_x == frame.opening.across - 1, y + far_y == frame.opening.down - 1
+
+  claim frame.thread_at(x, y) == frame.thread_at(far_x, y)
+  claim frame.thread_at(x, y) == frame.thread_at(x, far_y)
+}
+
+pub proof fn bands_never_overlap(frame: Frame, first: Size, second: Size, x: Int, y: Int) {
+  require first < second < frame.bands.size
+
+  claim not (frame.bands[first].covers(frame.opening, x, y)
+    and frame.bands[second].covers(frame.opening, x, y))
+}

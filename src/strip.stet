@@ -1,0 +1,38 @@
+// A border strip: a small grid of stitches that repeats without end to the left and right.
+
+// A thread's position in the plan's list of threads.
+pub type ThreadId = Size
+
+// A square of a strip. Row 0 is the edge that faces away from the verse, and the columns go on
+// through every repeat, in both directions.
+pub data Cell { row: Int, column: Int }
+
+// One repeat, row by row. A square with no stitch is none.
+pub data Strip { rows: List<List<ThreadId?>> }
+  where rows.size > 0 and rows[0].size > 0 and every row in rows { row.size == rows[0].size }
+
+pub fn Strip.height(self) -> Size { @rows.size }
+
+// The number of columns in one repeat.
+pub fn Strip.period(self) -> Size { @rows[0].size }
+
+// Returns none for an empty square, and for the cloth above and below the strip.
+pub fn Strip.at(self, cell: Cell) -> ThreadId? {
+  if not 0 <= cell.row < @height() { return none }
+  @rows[cell.row][cell.column.floor_mod(@period())]
+}
+
+// The way that a strip is read, going away from a corner.
+pub table Direction | step: Int {
+  rightward         | 1
+  leftward          | -1
+}
+
+// A place to stand a diagonal mirror on a strip. The mirror starts at `column` of the top row,
+// which becomes the corner's outermost square, and leans toward the part that's kept.
+pub data Cut { column: Int, direction: Direction }
+
+// Returns the square that's `along` stitches from the corner, and `row` in from the outer edge.
+pub fn Cut.cell(self, row: Int, along: Int) -> Cell {
+  Cell { row, column: @column + @direction.step * along }
+}
