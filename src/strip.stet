@@ -7,6 +7,25 @@ pub type ThreadId = Size
 // through every repeat, in both directions.
 pub data Cell { row: Int, column: Int }
 
+pub fn Cell.moved(self, rows: Int, columns: Int) -> Cell {
+  Cell { row: @row + rows, column: @column + columns }
+}
+
+// The eight squares that touch this one, clockwise from the one above. A cross reaches all four
+// corners of its square, so diagonal neighbors touch too.
+pub fn Cell.neighbors(self) -> [Cell; 8] {
+  [
+    @moved(-1, 0),
+    @moved(-1, 1),
+    @moved(0, 1),
+    @moved(1, 1),
+    @moved(1, 0),
+    @moved(1, -1),
+    @moved(0, -1),
+    @moved(-1, -1),
+  ]
+}
+
 // One repeat, row by row. A square with no stitch is none.
 pub data Strip { rows: List<List<ThreadId?>> }
   where rows.size > 0 and rows[0].size > 0 and every row in rows { row.size == rows[0].size }
