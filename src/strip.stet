@@ -55,3 +55,6 @@ pub data Cut { column: Int, direction: Direction }
 pub fn Cut.cell(self, row: Int, along: Int) -> Cell {
   Cell { row, column: @column + @direction.step * along }
 }
+
+// Returns how many stitches `cell` is from the corner, or a negative number if it's behind it.
+pub fn Cut.along(self, cell: Cell) -> Int { (cell.column - @column) * @direction.step }

@@ -1,0 +1,40 @@
+import ./sketch { strip_of }
+
+fn rightward(column: Int) -> Cut { Cut { column, direction: :rightward } }
+fn flaws(picture: Str, mirror: Mirror) -> Flaws { Judge(strip_of(picture)).flaws(mirror) }
+
+const diamond = ".a... aaa.. .a..."
+const bar = "..... aaa.. ....."
+
+test "a motif that's symmetric about the mirror comes through whole" {
+  expect flaws(diamond, :corner(rightward(0))) == Flaws {}
+  expect flaws(diamond, :corner(Cut { column: 2, direction: :leftward })) == Flaws {}
+  expect flaws(diamond, :middle(rightward(0), 3)) == Flaws {}
+}
+
+test "a mirror between two motifs spoils neither" {
+  expect flaws(bar, :corner(rightward(2))) == Flaws {}
+  expect flaws(bar, :middle(rightward(0), 8)) == Flaws {}
+}
+
+test "a motif that's cut or joined to its reflection is broken" {
+  expect flaws(bar, :corner(rightward(0))) == Flaws { broken: 1 }
+  expect flaws(bar, :corner(rightward(3))) == Flaws { broken: 1 }
+  expect flaws(bar, :middle(rightward(0), 6)) == Flaws { broken: 1 }
+}
+
+test "the last stitch of a motif is a stray, and isolated if nothing touches it" {
+  scrap = Flaws { strays: 1, broken: 1, scraps: 1 }
+  expect flaws(bar, :corner(rightward(1))) == Flaws { ..scrap, isolated: 1 }
+  expect flaws(bar, :middle(rightward(0), 11)) == Flaws { ..scrap, isolated: 1 }
+  expect flaws("bbbbb aaa.. .....", :corner(rightward(1))) == scrap
+}
+
+test "a stitch that the strip draws by itself isn't a stray" {
+  expect flaws(".a.. aba. .a..", :corner(rightward(0))) == Flaws {}
+  expect flaws("a...", :corner(rightward(0))) == Flaws { isolated: 1 }
+}
+
+test "a running line is never broken" {
+  expect flaws("a. .a", :corner(rightward(each(0, 1)))).broken == 0
+}
