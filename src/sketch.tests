@@ -1,4 +1,5 @@
 // Helpers that let tests write strips and frames as small pictures.
+import ./frame { Frame }
 import ./strip { Strip, ThreadId }
 
 // Makes a strip from rows with spaces between them. "." is empty, "a" is thread 0, and so on.
@@ -31,4 +32,25 @@ fn Square.thread(self) -> ThreadId? {
     :red => 0
     :green => 1
   }
+}
+
+// Looks at the stitched top left corner of a frame that has one band, and counts the stitches that
+// touch no other.
+pub fn isolated_in_corner(frame: Frame) -> Int {
+  side = frame.bands[0].strip.height()
+  var count = 0
+  for y in -frame.reach.down..side - frame.reach.down {
+    for x in -frame.reach.across..side - frame.reach.across {
+      var nearby = 0
+      for near_y in y - 1..=y + 1 {
+        for near_x in x - 1..=x + 1 {
+          if frame.thread_at(near_x, near_y) is not none { nearby += 1 }
+        }
+      }
+
+      if frame.thread_at(x, y) is not none and nearby == 1 { count += 1 }
+    }
+  }
+
+  count
 }

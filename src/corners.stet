@@ -1,0 +1,78 @@
+// Tries every place to mirror a strip, and chooses the handsomest for a band of a given size.
+import ./frame { Extent }
+import ./mirror { Flaws, Judge }
+import ./strip { Cut, Direction, Strip }
+
+// The weights are a matter of taste. They share a scale with the penalty for gaps, in fitting.stet.
+fn penalty(flaws: Flaws) -> Int {
+  20 * flaws.isolated + 150 * flaws.strays + 60 * flaws.broken + 60 * flaws.scraps
+}
+
+pub data Corner { cut: Cut, flaws: Flaws }
+
+// How every mirror on one strip turned out.
+pub type Trials {
+  pub readonly corners: List<Corner>,
+  period: Size,
+  // For each direction, the middle of a side that starts at column 0, by that side's length. A side
+  // that's two repeats longer has the same middle.
+  middles: List<List<Flaws>>,
+}
+
+pub fn try_all(strip: Strip) -> Trials {
+  claim every column in 0..strip.period() {
+    every direction: Direction {
+      any corner in result.corners { corner.cut == Cut { column, direction } }
+    }
+  }
+
+  judge = Judge(strip)
+  period = strip.period()
+  rightward = corners_toward(judge, period, :rightward)
+  leftward = corners_toward(judge, period, :leftward)
+  middles = Direction.all.map(direction => {
+    List.filled_by(2 * period, length => judge.flaws(:middle(Cut { column: 0, direction }, length)))
+  })
+
+  Trials { corners: rightward + leftward, period, middles }
+}
+
+fn corners_toward(judge: Judge, period: Size, direction: Direction) -> List<Corner> {
+  List.filled_by(period, column => {
+    cut = Cut { column, direction }
+    Corner { cut, flaws: judge.flaws(:corner(cut)) }
+  })
+}
+
+// Returns the flaws at the middle of a side that's `length` stitches from end to end.
+pub fn Trials.middle(self, cut: Cut, length: Size) -> Flaws {
+  from_column_zero = length + 2 * cut.column * cut.direction.step
+  @middles[Int(cut.direction)][from_column_zero.floor_mod(2 * @period)]
+}
+
+// A band has four corners, and two middles of each kind.
+pub fn Trials.penalty(self, corner: Corner, size: Extent) -> Int {
+  2 * penalty(corner.flaws)
+    + penalty(@middle(corner.cut, size.across))
+    + penalty(@middle(corner.cut, size.down))
+}
+
+// A corner of a lower rank always wins, whatever that does to the middles of the sides.
+fn Corner.rank(self) -> Int {
+  (if @flaws.isolated > 0 { 2 } else { 0 }) + (if @flaws.strays > 0 { 1 } else { 0 })
+}
+
+// Returns the best corner for a band whose outer edge has this size.
+pub fn Trials.best(self, size: Extent) -> Corner {
+  claim @corners.has(result)
+  claim every other in @corners {
+    if other.flaws.isolated == 0 { result.flaws.isolated == 0 }
+  }
+
+  claim every other in @corners {
+    if other.flaws.isolated == 0 and other.flaws.strays == 0 { result.flaws.strays == 0 }
+  }
+
+  @corners.min_by(corner => (corner.rank(), @penalty(corner, size)))
+    else panic("a strip has at least one column")
+}
