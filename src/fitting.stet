@@ -1,0 +1,111 @@
+// Fits the bands around one another.
+//
+// Widening a gap lengthens the sides of every band outside it, which changes their repeat counts
+// and where their middles fall. So the gaps are chosen together, for the least total penalty.
+import ./corners { Trials }
+import ./frame { Extent, Frame }
+import ./strip { Strip }
+
+// How many stitches of bare cloth there may be inside a band.
+pub data Gap { least: Size, most: Size } where least <= most
+
+pub data Border { strip: Strip, gap: Gap }
+
+pub data ClothTooSmall { needed: Extent }
+
+// A side that mirrors on a stitch has an odd length, and one that mirrors between two has an even
+// length. To suit the strips, the opening may have a spare column or row beside the verse.
+const spare_penalty = 15
+
+// A gap should be narrow, and as wide at the sides as at the top. Around the verse, whose lines are
+// ragged anyway, that matters much less than between two bands.
+fn gap_penalty(gap: Extent, least: Size, is_around_verse: Bool) -> Int {
+  wider = (gap.across - least).pow(2) + (gap.down - least).pow(2)
+  uneven = (gap.across - gap.down).pow(2)
+  if is_around_verse { wider / 2 + uneven } else { 2 * wider + 30 * uneven }
+}
+
+// The gaps for the first few bands, and their penalty so far.
+data Layout { opening: Extent, reach: Extent, gaps: List<Extent>, penalty: Int }
+
+fn Layout.size(self) -> Extent { @opening.with_border(@reach) }
+
+// Returns the size of the frame when every gap is as narrow as it may be.
+pub fn tightest_size(verse: Extent, borders: [Border]) -> Extent {
+  reach = thickness(borders)
+  verse.with_border(Extent { across: reach, down: reach })
+}
+
+fn thickness(borders: [Border]) -> Size {
+  borders.sum(border => border.gap.least + border.strip.height())
+}
+
+// `borders` go from the verse outward.
+pub fn fit(verse: Extent, cloth: Extent, borders: [Border]) -> Frame {
+  claim fails == not tightest_size(verse, borders).fits_in(cloth)
+  claim if succeeds { result.verse == verse and result.size().fits_in(cloth) }
+
+  needed = tightest_size(verse, borders)
+  if not needed.fits_in(cloth) { fail ClothTooSmall { needed } }
+
+  trials = borders.map(border => corners.try_all(border.strip))
+  layout = best_layout(verse, cloth, borders, trials)
+  var fitted = Frame.new(verse, layout.opening)
+  for index, border in borders {
+    gap = layout.gaps[index]
+    size = fitted.opening.with_border(frame.reach_beyond(fitted.reach, gap, border.strip))
+    fitted.add(border.strip, trials[index].best(size).cut, gap)
+  }
+
+  if not fitted.size().fits_in(cloth) { panic("the search only keeps layouts that fit") }
+  fitted
+}
+
+// Adds one band at a time. The outer bands only care how large the inner ones came out, so it's
+// enough to keep the best layout of each size.
+fn best_layout(verse: Extent, cloth: Extent, borders: [Border], trials: [Trials]) -> Layout {
+  var layouts = openings(verse)
+  for index, border in borders {
+    outside = thickness(borders[index + 1..])
+    room = Extent { across: cloth.across - 2 * outside, down: cloth.down - 2 * outside }
+    layouts = with_band(layouts, border, room)
+    for edit layout in layouts {
+      size = layout.size()
+      layout.penalty += trials[index].penalty(trials[index].best(size), size)
+    }
+  }
+
+  layouts.min_by(layout => layout.penalty) else panic("the tightest layout fits")
+}
+
+fn openings(verse: Extent) -> List<Layout> {
+  [(0, 0), (1, 0), (0, 1), (1, 1)].map(((column, row)) => Layout {
+    opening: Extent { across: verse.across + column, down: verse.down + row },
+    reach: Extent { across: 0, down: 0 },
+    gaps: [],
+    penalty: spare_penalty * (column + row),
+  })
+}
+
+// Tries every gap that keeps the band within `room`, and returns the best layout of each size. Its
+// penalty includes the gap's, but not yet the band's own.
+fn with_band(layouts: [Layout], border: Border, room: Extent) -> List<Layout> {
+  var by_size = Map<Extent, Layout>()
+  least = border.gap.least
+  for inner in layouts {
+    free_across = (room.across - inner.size().across).floor_div(2) - border.strip.height()
+    free_down = (room.down - inner.size().down).floor_div(2) - border.strip.height()
+    for across in least..=min(border.gap.most, free_across) {
+      for down in least..=min(border.gap.most, free_down) {
+        gap = Extent { across, down }
+        penalty = inner.penalty + gap_penalty(gap, least, inner.gaps.is_empty())
+        reach = frame.reach_beyond(inner.reach, gap, border.strip)
+        size = inner.opening.with_border(reach)
+        if by_size.get(size) is some(known) and known.penalty <= penalty { continue }
+        by_size[size] = Layout { opening: inner.opening, reach, gaps: inner.gaps + [gap], penalty }
+      }
+    }
+  }
+
+  by_size.values()
+}
