@@ -9,7 +9,7 @@ import ./strip { Strip }
 // How many stitches of bare cloth there may be inside a band.
 pub data Gap { least: Size, most: Size } where least <= most
 
-pub data Border { strip: Strip, gap: Gap }
+pub data Border { name: Text, strip: Strip, gap: Gap }
 
 pub data ClothTooSmall { needed: Extent }
 

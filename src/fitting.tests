@@ -4,7 +4,7 @@ import ./strip { Cut, Direction }
 fn extent(across: Size, down: Size) -> Extent { Extent { across, down } }
 
 fn border_of(picture: Str, least: Size, most: Size) -> Border {
-  Border { strip: strip_of(picture), gap: Gap { least, most } }
+  Border { name: "", strip: strip_of(picture), gap: Gap { least, most } }
 }
 
 const diamonds = "..a. .aaa ..a."
@@ -32,7 +32,7 @@ type Length = Int where 1 <= it <= 8
 data SmallBorder { small: SmallStrip, least: Few, stretch: Few }
 
 fn SmallBorder.border(self) -> Border {
-  Border { strip: @small.strip(), gap: Gap { least: @least, most: @least + @stretch } }
+  Border { name: "", strip: @small.strip(), gap: Gap { least: @least, most: @least + @stretch } }
 }
 
 // Returns the least penalty for the bands from `index` on, by trying every gap in turn.

@@ -1,0 +1,174 @@
+// Reads the stitcher's plan: the verse, the cloth, the threads and the border strips. README.md
+// describes the format.
+import colors { Color }
+import ./fitting { Border, Gap }
+import ./frame { Extent }
+import ./strip { Strip, ThreadId }
+
+// `letter` stands for the thread in a strip's rows.
+pub data Thread { letter: Char, color: Color, name: Text }
+
+pub data Plan {
+  title: Text,
+  verse: Extent,
+  cloth: Extent,
+  threads: List<Thread>,
+  borders: List<Border>,  // from the verse outward
+}
+
+// `line` is none if the plan lacks something.
+pub data Mistake { line: Int?, message: Text }
+
+const default_verse_gap = Gap { least: 3, most: 12 }
+const default_band_gap = Gap { least: 1, most: 5 }
+
+// A band whose rows are still being read. `line` is where it began.
+type OpenBand { line: Int, name: Text, gap: Gap, rows: List<List<ThreadId?>> = [] }
+
+type Reader {
+  line: Int = 0,
+  title: Text? = none,
+  verse: Extent? = none,
+  cloth: Extent? = none,
+  threads: List<Thread> = [],
+  borders: List<Border> = [],
+  next_gap: (Int, Gap)? = none,  // with its line
+  band: OpenBand? = none,
+}
+
+pub fn parse(text: Str) -> Plan {
+  var reader = Reader {}
+  for index, line in text.trim_prefix("\u{feff}").lines() {
+    reader.line = index + 1
+    if line.is_blank() or line.starts_with("#") { continue }
+    if line[0].is_space() { reader.read_row(line.trim()) } else { reader.read_setting(line.trim()) }
+  }
+
+  reader.finish()
+}
+
+fn Reader.mistake(self, message: Str) -> Mistake { Mistake { line: @line, message } }
+
+fn first_word(text: Str) -> (Str, Str) {
+  end = text.find_in(ascii_set(" \t")) else text.size
+  (text[..end], text[end..].trim())
+}
+
+fn Reader.read_setting(edit self, line: Str) {
+  (word, rest) = first_word(line)
+  if @has_read(word) { fail @mistake("{word} is given twice") }
+
+  match word {
+    "title" => @title = rest
+    "verse" => @verse = read_extent(rest) else fail @bad_size("verse 61 x 43")
+    "cloth" => @cloth = read_extent(rest) else fail @bad_size("cloth 140 x 120")
+    "thread" => @read_thread(rest)
+    "gap" => @next_gap = (@line, read_gap(rest) else fail @mistake("expected gap 2, or gap 2-6"))
+    "band" => @open_band(rest)
+    else => fail @mistake("\"{word}\" isn't a setting. If it's a row of a band, indent it")
+  }
+
+  if word != "band" { @close_band() }
+}
+
+fn Reader.has_read(self, word: Str) -> Bool {
+  match word {
+    "title" => @title is not none
+    "verse" => @verse is not none
+    "cloth" => @cloth is not none
+    "gap" => @next_gap is not none
+    else => false
+  }
+}
+
+fn Reader.bad_size(self, example: Str) -> Mistake {
+  @mistake("expected a size like \"{example}\", of 1 to 65,535 stitches each way")
+}
+
+// A u16 is over 100 meters of cloth, and keeps all the arithmetic on sizes far from overflowing.
+fn read_stitches(text: Str) -> Size? { try u16.of(try text.trim().parse_digits(10)) }
+
+fn read_extent(text: Str) -> Extent? {
+  (first, second) = text.cut('x')
+  size = Extent { across: try read_stitches(first), down: try read_stitches(try second) }
+  if size.across > 0 and size.down > 0 { size } else { none }
+}
+
+fn read_gap(text: Str) -> Gap? {
+  (first, second) = text.cut('-')
+  least = try read_stitches(first)
+  most = try read_stitches(second else first)
+  if least <= most { Gap { least, most } } else { none }
+}
+
+fn Reader.read_thread(edit self, text: Str) {
+  (word, rest) = first_word(text)
+  (color_word, name) = first_word(rest)
+  [letter] = word.char_list()
+    else fail @mistake("expected one character for the thread, as in \"thread r #b3263e Red\"")
+  if letter == '.' {
+    fail @mistake("a dot is an empty square, so it can't be a thread")
+  }
+
+  if @threads.any(thread => thread.letter == letter) {
+    fail @mistake("thread {letter} is given twice")
+  }
+
+  color = colors.parse(color_word)
+    else fail @mistake("expected a color such as #b3263e or crimson after \"thread {letter}\"")
+  if color.alpha() != 255 { fail @mistake("a thread's color can't be transparent") }
+  @threads.push(Thread { letter, color, name: if name.is_empty() { color_word } else { name } })
+}
+
+fn Reader.open_band(edit self, name: Str) {
+  @close_band()
+  usual = if @borders.is_empty() { default_verse_gap } else { default_band_gap }
+  gap = @next_gap.take().map(((_, given)) => given) else usual
+  @band = OpenBand { line: @line, name, gap }
+}
+
+fn Reader.read_row(edit self, text: Str) {
+  if @band is none {
+    fail @mistake("an indented line is a row, and has to follow a band line")
+  }
+
+  row = text.char_list().map(letter => @thread_of(letter))
+  edit band = @band else panic("a band is open")
+  if band.rows.first() is some(first) and first.size != row.size {
+    message = "this row is {row.size} wide, but the first row of its band is {first.size}"
+    fail Mistake { line: @line, message }
+  }
+
+  band.rows.push(row)
+}
+
+fn Reader.thread_of(self, letter: Char) -> ThreadId? {
+  if letter == '.' { return none }
+  id = @threads.find_where(thread => thread.letter == letter)
+    else fail @mistake("\"{letter}\" isn't a dot, or a thread that's given above")
+  id
+}
+
+fn Reader.close_band(edit self) {
+  band = @band.take() else return
+  if band.rows.all(row => row.all(square => square is none)) {
+    fail Mistake { line: band.line, message: "this band has no stitches. Indent its rows below it" }
+  }
+
+  name = if band.name.is_empty() { "Band {@borders.size + 1}" } else { band.name }
+  @borders.push(Border { name, strip: Strip { rows: band.rows }, gap: band.gap })
+}
+
+fn Reader.finish(edit self) -> Plan {
+  @close_band()
+  if @next_gap is some((line, _)) { fail Mistake { line, message: "no band follows this gap" } }
+
+  verse = @verse else fail missing("verse")
+  cloth = @cloth else fail missing("cloth")
+  if @borders.is_empty() { fail missing("band") }
+  Plan { title: @title else "Sampler frame", verse, cloth, threads: @threads, borders: @borders }
+}
+
+fn missing(word: Str) -> Mistake {
+  Mistake { line: none, message: "the plan has no {word} line" }
+}

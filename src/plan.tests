@@ -1,0 +1,93 @@
+import ./sketch { strip_of }
+
+const example = """
+  # A comment.
+  title Anna & Tom
+  verse 61 x 43
+  cloth 140x120
+  thread # #b3263e DMC 321 red
+  thread ♥ green
+
+  band Hearts and dots
+    #.♥
+  # A comment among the rows.
+    .#.
+  gap 2
+  band
+    ♥
+  gap 0-4
+  band
+    #
+  band
+    #
+  """
+
+test "reads every part of a plan" {
+  plan = parse(example)
+  expect plan.title == "Anna & Tom"
+  expect plan.verse == Extent { across: 61, down: 43 }
+  expect plan.cloth == Extent { across: 140, down: 120 }
+  expect plan.threads == [
+    Thread { letter: '#', color: colors.rgb(0xb3, 0x26, 0x3e), name: "DMC 321 red" },
+    Thread { letter: '♥', color: colors.rgb(0, 128, 0), name: "green" },
+  ]
+  expect plan.borders == [
+    Border { name: "Hearts and dots", strip: strip_of("a.b .a."), gap: Gap { least: 3, most: 12 } },
+    Border { name: "Band 2", strip: strip_of("b"), gap: Gap { least: 2, most: 2 } },
+    Border { name: "Band 3", strip: strip_of("a"), gap: Gap { least: 0, most: 4 } },
+    Border { name: "Band 4", strip: strip_of("a"), gap: Gap { least: 1, most: 5 } },
+  ]
+}
+
+test "a plan saved on Windows reads the same" {
+  expect parse("\u{feff}" + example.replace("\n", "\r\n")) == parse(example)
+}
+
+// Expects the mistake that follows from adding `lines`, as lines 2 and on, after one thread.
+fn expect_mistake(lines: Str, line: Int?, words: Str) {
+  _ = parse("thread r red\n{lines}") catch mistake {
+    expect mistake.line == line
+    expect mistake.message.contains(words)
+    return
+  }
+
+  panic("the plan was accepted")
+}
+
+test "a mistake in a setting is reported with its line" {
+  size = each("", "5", "5 x", "0 x 5", "5 x 0", "-1 x 5", "5 x 65536", "5 x 5 x 5", "5.5 x 5")
+  expect_mistake("verse {size}", 2, "expected a size")
+  expect_mistake("cloth {size}", 2, "expected a size")
+  expect_mistake("gap {each("", "3-2", "-1", "1-", "wide")}", 2, "expected gap")
+  expect_mistake("verse 1x1\nverse 1x1", 3, "verse is given twice")
+  expect_mistake("gap 1\ngap 2", 3, "gap is given twice")
+  expect_mistake("gap 1\nverse 1x1", 2, "no band follows")
+}
+
+test "a mistake in a thread is reported with its line" {
+  expect_mistake("thread gg green", 2, "one character")
+  expect_mistake("thread . green", 2, "a dot")
+  expect_mistake("thread r green", 2, "given twice")
+  expect_mistake("thread g grassy", 2, "expected a color")
+  expect_mistake("thread g transparent", 2, "transparent")
+}
+
+test "a mistake in a band is reported with its line" {
+  expect_mistake("band\nr.r", 3, "indent it")
+  expect_mistake("band\n r\ngap 1\n r", 5, "has to follow a band")
+  expect_mistake("band\n r.\n r", 4, "this row is 1 wide, but the first row of its band is 2")
+  expect_mistake("band\n rg", 3, "\"g\" isn't")
+  expect_mistake(each("band", "band\n ..", "band\nband\n r"), 2, "no stitches")
+}
+
+test "a plan needs a verse, a cloth and a band" {
+  expect_mistake("cloth 9x9\nband\n r", none, "no verse")
+  expect_mistake("verse 1x1\nband\n r", none, "no cloth")
+  expect_mistake("verse 1x1\ncloth 9x9", none, "no band")
+}
+
+test "a damaged plan is read or refused, without a panic" (position: u16, letter: Char) {
+  var letters = example.char_list()
+  letters[Int(position) % letters.size] = letter
+  _ = parse(letters.map(each_letter => "{each_letter}").join("")) catch _ { return }
+}
