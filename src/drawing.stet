@@ -1,0 +1,141 @@
+// Draws the chart as SVG: a heading, the grid of symbols and the key of threads.
+import markup
+import ./chart { Stitch }
+import ./frame { Extent, Frame }
+import ./plan { Plan, Thread }
+import ./symbols { square }
+
+const margin = 48
+const grid_top = 112
+const line_height = 20
+
+// A piece of the page, and how far it goes to the right and down.
+data Section { content: Html, width: Int, height: Int }
+
+pub fn draw(plan: Plan, frame: Frame) -> Text {
+  stitches = chart.stitches(frame)
+  totals = chart.totals(stitches, plan.threads.size)
+  size = frame.size()
+  top = heading(plan, size)
+  key = thread_key(plan.threads, totals)
+  key_top = grid_top + size.down * square + margin
+  width = 2 * margin + max(size.across * square, max(top.width, key.width))
+  height = key_top + key.height + margin
+  definitions = List.filled_by(plan.threads.size, id => symbols.define(id, plan.threads[id].color))
+  page: Html = """
+    <svg xmlns='http://www.w3.org/2000/svg' width='{width}' height='{height}' viewBox='0 0 {width} {height}' font-family='sans-serif' font-size='13' fill='#2b2622'>
+    <title>{plan.title}</title>
+    <defs>
+    {definitions}</defs>
+    <rect width='{width}' height='{height}' fill='white'/>
+    <g transform='translate({margin} {margin})'>{top.content}</g>
+    <g transform='translate({margin} {grid_top})'>
+    <rect width='{size.across * square}' height='{size.down * square}' fill='#fffdf6'/>
+    <g id='stitches'>
+    {stitch_symbols(frame, stitches)}</g>
+    {grid(size)}
+    {verse_panel(frame)}
+    </g>
+    <g id='key' transform='translate({margin} {key_top})'>
+    {key.content}</g>
+    </svg>
+
+    """
+  page.xml()
+}
+
+// A generous guess, since the reader's font isn't known.
+fn text_width(text: Str, font_size: Int) -> Int {
+  text.char_list().sum(letter => if Int(letter) < 0x1100 { 2 } else { 3 }) * font_size / 3
+}
+
+fn heading(plan: Plan, size: Extent) -> Section {
+  sizes =
+    "{size.across} × {size.down} stitches, on cloth of {plan.cloth.across} × {plan.cloth.down}"
+  Section {
+    content: "<text font-family='serif' font-size='26'>{plan.title}</text><text y='24'>{sizes}</text>",
+    width: max(text_width(plan.title, 26), text_width(sizes, 13)),
+    height: 24,
+  }
+}
+
+fn stitch_symbols(frame: Frame, stitches: [Stitch]) -> List<Html> {
+  stitches.map(stitch => {
+    column = stitch.x + frame.reach.across
+    row = stitch.y + frame.reach.down
+    symbols.place(stitch.thread, column * square, row * square)
+  })
+}
+
+// Rules every square, with a heavy numbered line at each tenth, and points to the center.
+fn grid(size: Extent) -> Html {
+  width = size.across * square
+  height = size.down * square
+  var light = "", heavy = "M0 0H{width}V{height}H0z", numbers = List<Html>()
+  for column in 1..size.across {
+    x = column * square
+    if column % 10 != 0 {
+      light.add("M{x} 0V{height}")
+      continue
+    }
+
+    heavy.add("M{x} 0V{height}")
+    numbers.push("<text x='{x}' y='-12' text-anchor='middle'>{column}</text>")
+  }
+
+  for row in 1..size.down {
+    y = row * square
+    if row % 10 != 0 {
+      light.add("M0 {y}H{width}")
+      continue
+    }
+
+    heavy.add("M0 {y}H{width}")
+    numbers.push("<text x='-12' y='{y + 3}' text-anchor='end'>{row}</text>")
+  }
+
+  arrows = "M{width / 2} -1l-5-8h10zM{width / 2} {height + 1}l-5 8h10z"
+    + "M-1 {height / 2}l-8-5v10zM{width + 1} {height / 2}l8-5v10z"
+  """
+    <path d='{light}' fill='none' stroke='#6b6258' stroke-opacity='.35' stroke-width='.6'/>
+    <path d='{heavy}' fill='none' stroke='#2b2622' stroke-opacity='.75'/>
+    <path d='{arrows}'/>
+    <g font-size='10'>{numbers}</g>
+    """
+}
+
+fn verse_panel(frame: Frame) -> Html {
+  x = frame.reach.across * square
+  y = frame.reach.down * square
+  width = frame.verse.across * square
+  height = frame.verse.down * square
+  words = "Verse, {frame.verse.across} × {frame.verse.down}"
+  label: Html = if text_width(words, 20) <= width and height >= 3 * square {
+    "<text x='{x + width / 2}' y='{y + height / 2 + 7}' text-anchor='middle' font-family='serif' font-style='italic' font-size='20'>{words}</text>"
+  } else {
+    ""
+  }
+
+  "<rect id='verse' x='{x}' y='{y}' width='{width}' height='{height}' fill='#f3ecdc' fill-opacity='.85' stroke='#8a7a5c' stroke-dasharray='6 3'/>{label}"
+}
+
+// Lists the threads that are used, each with its symbol and its number of stitches.
+fn thread_key(threads: [Thread], totals: [Int]) -> Section {
+  var lines: List<Html> = ["<text font-weight='bold'>Threads</text>\n"], y = 0, width = 0
+  for id, thread in threads {
+    if totals[id] == 0 { continue }
+    y += line_height
+    width = max(width, 170 + text_width(thread.name, 13))
+    lines.push(symbols.place(id, 0, y - 11))
+    lines.push(key_line(y, totals[id], thread.name))
+  }
+
+  y += line_height
+  lines.push(key_line(y, totals.sum(), "in all"))
+  Section { content: "{lines}", width, height: y }
+}
+
+fn key_line(y: Int, total: Int, name: Str) -> Html {
+  count = total.with_noun("stitch", "stitches")
+  "<text x='150' y='{y}' text-anchor='end'>{count}</text><text x='170' y='{y}'>{name}</text>\n"
+}
