@@ -50,8 +50,7 @@ fn text_width(text: Str, font_size: Int) -> Int {
 }
 
 fn heading(plan: Plan, size: Extent) -> Section {
-  sizes =
-    "{size.across} × {size.down} stitches, on cloth of {plan.cloth.across} × {plan.cloth.down}"
+  sizes = "{size} stitches, on cloth of {plan.cloth}"
   Section {
     content: "<text font-family='serif' font-size='26'>{plan.title}</text><text y='24'>{sizes}</text>",
     width: max(text_width(plan.title, 26), text_width(sizes, 13)),
@@ -109,7 +108,7 @@ fn verse_panel(frame: Frame) -> Html {
   y = frame.reach.down * square
   width = frame.verse.across * square
   height = frame.verse.down * square
-  words = "Verse, {frame.verse.across} × {frame.verse.down}"
+  words = "Verse, {frame.verse}"
   label: Html = if text_width(words, 20) <= width and height >= 3 * square {
     "<text x='{x + width / 2}' y='{y + height / 2 + 7}' text-anchor='middle' font-family='serif' font-style='italic' font-size='20'>{words}</text>"
   } else {

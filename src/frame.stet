@@ -6,6 +6,10 @@ import ./strip { Cut, Strip, ThreadId }
 // A distance in stitches, for each axis.
 pub data Extent { across: Size, down: Size }
 
+pub Extent is Shown {
+  fn text(self) -> LogLine { "{@across} × {@down}" }
+}
+
 pub fn Extent.fits_in(self, room: Extent) -> Bool { @across <= room.across and @down <= room.down }
 
 // Returns this size with `border` added on all four sides.

@@ -156,6 +156,8 @@ fn Reader.close_band(edit self) {
   }
 
   name = if band.name.is_empty() { "Band {@borders.size + 1}" } else { band.name }
+
+  // allow(slow-guard): it goes through the rows once for each band
   @borders.push(Border { name, strip: Strip { rows: band.rows }, gap: band.gap })
 }
 

@@ -1,0 +1,52 @@
+// These tests run the real main on a simulated machine.
+import server/scenarios { CommandResult, check_all_or_nothing, read_file, run_command, write_file }
+
+const small = "verse 3 x 1\ncloth 5 x 3\nthread r red\ngap 0\nband\n r\n"
+
+fn with_tool(scene: fn()) {
+  scenarios.run(main, autostart: false, files: [("plan", small), ("old.svg", "old")], scene)
+}
+
+fn refusal(exit_code: u8, message: Str) -> CommandResult {
+  CommandResult { exit_code, stderr: "framefit: {message}\n" }
+}
+
+test "prints the chart, or saves it" with scenarios {
+  with_tool(() => {
+    printed = run_command("plan")
+    expect printed.exit_code == 0 and printed.stdout.contains("12 stitches")
+    expect run_command("", input: small) == printed
+    expect run_command("plan -o chart.svg") == CommandResult {}
+    expect read_file("chart.svg") == printed.stdout
+  })
+}
+
+test "a frame that can't fit says how much cloth it needs, and saves nothing" with scenarios {
+  with_tool(() => {
+    expect run_command("-o old.svg", input: small.replace("5 x 3", "9 x 2"))
+      == refusal(1, "the frame needs at least 5 × 3 stitches, but the cloth has 9 × 2")
+    expect read_file("old.svg") == "old"
+  })
+}
+
+test "a plan that can't be used is refused" with scenarios {
+  with_tool(() => {
+    expect run_command("missing") == refusal(2, "\"missing\": no such file or folder")
+    expect run_command("", input: "") == refusal(2, "the plan has no verse line")
+    expect run_command("", input: small + "verse 1 x 1")
+      == refusal(2, "line 7: verse is given twice")
+    write_file("binary", [u8(0xff)])
+    expect run_command("binary") == refusal(2, "the plan isn't UTF-8 text")
+  })
+}
+
+test "the chart never overwrites the plan" with scenarios {
+  with_tool(() => {
+    expect run_command("plan -o ./plan") == refusal(2, "the chart would overwrite the plan")
+    expect read_file("plan") == small
+  })
+}
+
+test "whatever fails, the saved chart is the old one or the new one" with scenarios {
+  with_tool(() => check_all_or_nothing("plan -o old.svg"))
+}
