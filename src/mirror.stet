@@ -1,6 +1,7 @@
 // What a strip looks like in a mirror, and what the mirror spoils.
 import ./motifs { Motif }
 import ./strip { Cell, Cut, Strip, ThreadId }
+import ./texture { Patch, Texture }
 
 pub type Mirror =
   | corner(Cut)               // on the diagonal of a corner
@@ -42,12 +43,15 @@ pub data Flaws {
   strays: Size = 0,    // stitches that were cut off from the rest of their thread
   broken: Size = 0,    // motifs that were cut, or joined to their own reflections
   scraps: Size = 0,    // broken motifs that lost more than half of their stitches
+  kinks: Size = 0,     // stitches whose surroundings are like nothing in the strip
 }
 
 // A strip, and what has to be known about it to judge any of its mirrors.
-pub type Judge { strip: Strip, motifs: List<Motif> }
+pub type Judge { strip: Strip, motifs: List<Motif>, texture: Texture }
 
-pub fn Judge.new(strip: Strip) -> Judge { Judge { strip, motifs: motifs.find(strip) } }
+pub fn Judge.new(strip: Strip) -> Judge {
+  Judge { strip, motifs: motifs.find(strip), texture: Texture(strip) }
+}
 
 pub fn Judge.flaws(self, mirror: Mirror) -> Flaws {
   var flaws = Flaws {}
@@ -59,6 +63,7 @@ pub fn Judge.flaws(self, mirror: Mirror) -> Flaws {
 
     had_company = mirror.source(cell).neighbors().any(next => @strip.at(next) == thread)
     if had_company and not around.has(thread) { flaws.strays += 1 }
+    if not @texture.has(Patch { thread, around }) { flaws.kinks += 1 }
   }
 
   // The zone runs along the strip, so its first and last squares are at its ends.

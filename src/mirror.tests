@@ -18,16 +18,16 @@ test "a mirror between two motifs spoils neither" {
 }
 
 test "a motif that's cut or joined to its reflection is broken" {
-  expect flaws(bar, :corner(rightward(0))) == Flaws { broken: 1 }
-  expect flaws(bar, :corner(rightward(3))) == Flaws { broken: 1 }
+  expect flaws(bar, :corner(rightward(0))) == Flaws { broken: 1, kinks: 3 }
+  expect flaws(bar, :corner(rightward(3))) == Flaws { broken: 1, kinks: 2 }
   expect flaws(bar, :middle(rightward(0), 6)) == Flaws { broken: 1 }
 }
 
 test "the last stitch of a motif is a stray, and isolated if nothing touches it" {
-  scrap = Flaws { strays: 1, broken: 1, scraps: 1 }
+  scrap = Flaws { strays: 1, broken: 1, scraps: 1, kinks: 1 }
   expect flaws(bar, :corner(rightward(1))) == Flaws { ..scrap, isolated: 1 }
   expect flaws(bar, :middle(rightward(0), 11)) == Flaws { ..scrap, isolated: 1 }
-  expect flaws("bbbbb aaa.. .....", :corner(rightward(1))) == scrap
+  expect flaws("bbbbb aaa.. .....", :corner(rightward(1))) == Flaws { ..scrap, kinks: 4 }
 }
 
 test "a stitch that the strip draws by itself isn't a stray" {
@@ -37,4 +37,10 @@ test "a stitch that the strip draws by itself isn't a stray" {
 
 test "a running line is never broken" {
   expect flaws("a. .a", :corner(rightward(each(0, 1)))).broken == 0
+}
+
+test "a bar that's doubled in a running pattern is a kink" {
+  comb = "a... aaaa"
+  expect flaws(comb, :middle(rightward(0), 9)) == Flaws {}
+  expect flaws(comb, :middle(rightward(0), 10)) == Flaws { kinks: 4 }
 }
