@@ -5,7 +5,13 @@ import ./strip { Cut, Direction, Strip }
 
 // The weights are a matter of taste. They share a scale with the penalty for gaps, in fitting.stet.
 fn penalty(flaws: Flaws) -> Int {
-  20 * flaws.isolated + 150 * flaws.strays + 60 * flaws.broken + 60 * flaws.scraps + 8 * flaws.kinks
+  20 * flaws.isolated
+    + 150 * flaws.strays
+    + 60 * flaws.broken
+    + 60 * flaws.scraps
+    + 8 * flaws.kinks
+    + flaws.bareness
+    + (if flaws.has_seam { 100 } else { 0 })
 }
 
 pub data Corner { cut: Cut, flaws: Flaws }

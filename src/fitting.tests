@@ -1,3 +1,4 @@
+import ./mirror { Flaws }
 import ./sketch { SmallStrip, isolated_in_corner, strip_of }
 import ./strip { Cut, Direction }
 
@@ -21,9 +22,9 @@ test "the gaps widen until whole diamonds go all the way round" {
   fitted = fit(extent(each(10..14), each(6..10)), extent(99, 99), [border_of(diamonds, 1, 4)])
   trials = corners.try_all(strip_of(diamonds))
   cut = fitted.bands[0].cut
-  expect trials.best(fitted.size()).flaws.broken == 0
-  expect trials.middle(cut, fitted.size().across).broken == 0
-  expect trials.middle(cut, fitted.size().down).broken == 0
+  expect trials.best(fitted.size()).flaws == Flaws {}
+  expect trials.middle(cut, fitted.size().across) == Flaws {}
+  expect trials.middle(cut, fitted.size().down) == Flaws {}
 }
 
 type Few = Int where 0 <= it <= 2

@@ -39,11 +39,13 @@ fn Mirror.zone(self, strip: Strip) -> List<Cell> {
 }
 
 pub data Flaws {
-  isolated: Size = 0,  // stitches that touch no other stitch
-  strays: Size = 0,    // stitches that were cut off from the rest of their thread
-  broken: Size = 0,    // motifs that were cut, or joined to their own reflections
-  scraps: Size = 0,    // broken motifs that lost more than half of their stitches
-  kinks: Size = 0,     // stitches whose surroundings are like nothing in the strip
+  isolated: Size = 0,      // stitches that touch no other stitch
+  strays: Size = 0,        // stitches that were cut off from the rest of their thread
+  broken: Size = 0,        // motifs that were cut, or joined to their own reflections
+  scraps: Size = 0,        // broken motifs that lost more than half of their stitches
+  kinks: Size = 0,         // stitches whose surroundings are like nothing in the strip
+  bareness: Size = 0,      // how much emptier a corner is than the strip, in percent
+  has_seam: Bool = false,  // whether the rhythm of a side changes at its middle
 }
 
 // A strip, and what has to be known about it to judge any of its mirrors.
@@ -56,6 +58,17 @@ pub fn Judge.new(strip: Strip) -> Judge {
 pub fn Judge.flaws(self, mirror: Mirror) -> Flaws {
   var flaws = Flaws {}
   zone = mirror.zone(@strip)
+  @check_stitches(mirror, zone, edit flaws)
+  @check_motifs(mirror, zone, edit flaws)
+  match mirror {
+    :corner(_) => flaws.bareness = @bareness(mirror, zone)
+    :middle(cut, length) => flaws.has_seam = @has_seam(cut, length)
+  }
+
+  flaws
+}
+
+fn Judge.check_stitches(self, mirror: Mirror, zone: [Cell], edit flaws: Flaws) {
   for cell in zone {
     thread = mirror.shows(@strip, cell) else continue
     around = cell.neighbors().map(next => mirror.shows(@strip, next))
@@ -65,7 +78,9 @@ pub fn Judge.flaws(self, mirror: Mirror) -> Flaws {
     if had_company and not around.has(thread) { flaws.strays += 1 }
     if not @texture.has(Patch { thread, around }) { flaws.kinks += 1 }
   }
+}
 
+fn Judge.check_motifs(self, mirror: Mirror, zone: [Cell], edit flaws: Flaws) {
   // The zone runs along the strip, so its first and last squares are at its ends.
   left = min(zone[0].column, zone[zone.size - 1].column) - 1
   right = max(zone[0].column, zone[zone.size - 1].column) + 1
@@ -81,8 +96,6 @@ pub fn Judge.flaws(self, mirror: Mirror) -> Flaws {
       if 2 * kept < motif.cells.size { flaws.scraps += 1 }
     }
   }
-
-  flaws
 }
 
 // Whether the copy of `motif` that's `shift` columns along keeps its exact shape. A mirror on its
@@ -93,4 +106,25 @@ fn Judge.is_whole(self, mirror: Mirror, motif: Motif, shift: Int) -> Bool {
       motif.cells.has(next) or mirror.shows(@strip, next.moved(0, shift)) != motif.thread
     })
   })
+}
+
+// An empty corner breaks nothing, but it leaves a hole in the frame.
+fn Judge.bareness(self, mirror: Mirror, zone: [Cell]) -> Size {
+  // The two counts are scaled to the same area.
+  in_corner = zone.count(cell => mirror.shows(@strip, cell) is not none) * @strip.period()
+  in_strip = @strip.rows.sum(row => row.count(square => square is not none)) * @strip.height()
+  if in_corner < in_strip { 100 * (in_strip - in_corner) / in_strip } else { 0 }
+}
+
+// A side has no seam if its second half is just what the strip would have gone on to be.
+fn Judge.has_seam(self, cut: Cut, length: Int) -> Bool {
+  for row in 0..@strip.height() {
+    for along in 0..@strip.period() {
+      if @strip.at(cut.cell(row, along)) != @strip.at(cut.cell(row, length - 1 - along)) {
+        return true
+      }
+    }
+  }
+
+  false
 }

@@ -13,20 +13,20 @@ test "a motif that's symmetric about the mirror comes through whole" {
 }
 
 test "a mirror between two motifs spoils neither" {
-  expect flaws(bar, :corner(rightward(2))) == Flaws {}
+  expect flaws(bar, :corner(rightward(2))) == Flaws { bareness: 100 }
   expect flaws(bar, :middle(rightward(0), 8)) == Flaws {}
 }
 
 test "a motif that's cut or joined to its reflection is broken" {
   expect flaws(bar, :corner(rightward(0))) == Flaws { broken: 1, kinks: 3 }
   expect flaws(bar, :corner(rightward(3))) == Flaws { broken: 1, kinks: 2 }
-  expect flaws(bar, :middle(rightward(0), 6)) == Flaws { broken: 1 }
+  expect flaws(bar, :middle(rightward(0), 6)) == Flaws { broken: 1, has_seam: true }
 }
 
 test "the last stitch of a motif is a stray, and isolated if nothing touches it" {
   scrap = Flaws { strays: 1, broken: 1, scraps: 1, kinks: 1 }
-  expect flaws(bar, :corner(rightward(1))) == Flaws { ..scrap, isolated: 1 }
-  expect flaws(bar, :middle(rightward(0), 11)) == Flaws { ..scrap, isolated: 1 }
+  expect flaws(bar, :corner(rightward(1))) == Flaws { ..scrap, isolated: 1, bareness: 44 }
+  expect flaws(bar, :middle(rightward(0), 11)) == Flaws { ..scrap, isolated: 1, has_seam: true }
   expect flaws("bbbbb aaa.. .....", :corner(rightward(1))) == Flaws { ..scrap, kinks: 4 }
 }
 
@@ -42,5 +42,10 @@ test "a running line is never broken" {
 test "a bar that's doubled in a running pattern is a kink" {
   comb = "a... aaaa"
   expect flaws(comb, :middle(rightward(0), 9)) == Flaws {}
-  expect flaws(comb, :middle(rightward(0), 10)) == Flaws { kinks: 4 }
+  expect flaws(comb, :middle(rightward(0), 10)) == Flaws { kinks: 4, has_seam: true }
+}
+
+test "motifs that are whole but unevenly spaced make a seam" {
+  expect flaws("a.....", :middle(rightward(0), 7)) == Flaws {}
+  expect flaws("a.....", :middle(rightward(0), each(5, 6, 8))) == Flaws { has_seam: true }
 }
