@@ -15,12 +15,12 @@ band Forget-me-nots
   .b..
 
 band Hearts
-  .rr.rr......
-  rpprppr..l..
-  rpppppr.l.l.
-  .rpppr...l..
-  ..rpr.......
-  ...r........
+  .rr.rr....
+  rpprppr...
+  rpppppr...
+  .rpppr..l.
+  ..rpr..l.l
+  ...r....l.
 
 gap 1-3
 band Gold rule

@@ -1,7 +1,8 @@
-// Draws the chart as SVG: a heading, the grid of symbols and the key of threads.
+// Draws the chart as SVG: a heading, the grid of symbols, the key of threads and the notes.
 import markup
 import ./chart { Stitch }
 import ./frame { Extent, Frame }
+import ./notes
 import ./plan { Plan, Thread }
 import ./symbols { square }
 
@@ -19,8 +20,9 @@ pub fn draw(plan: Plan, frame: Frame) -> Text {
   top = heading(plan, size)
   key = thread_key(plan.threads, totals)
   key_top = grid_top + size.down * square + margin
-  width = 2 * margin + max(size.across * square, max(top.width, key.width))
-  height = key_top + key.height + margin
+  bands = band_notes(plan, frame)
+  width = 2 * margin + max(size.across * square, max(top.width, key.width + bands.width))
+  height = key_top + max(key.height, bands.height) + margin
   definitions = List.filled_by(plan.threads.size, id => symbols.define(id, plan.threads[id].color))
   page: Html = """
     <svg xmlns='http://www.w3.org/2000/svg' width='{width}' height='{height}' viewBox='0 0 {width} {height}' font-family='sans-serif' font-size='13' fill='#2b2622'>
@@ -38,6 +40,8 @@ pub fn draw(plan: Plan, frame: Frame) -> Text {
     </g>
     <g id='key' transform='translate({margin} {key_top})'>
     {key.content}</g>
+    <g transform='translate({margin + key.width} {key_top})'>
+    {bands.content}</g>
     </svg>
 
     """
@@ -120,7 +124,7 @@ fn verse_panel(frame: Frame) -> Html {
 
 // Lists the threads that are used, each with its symbol and its number of stitches.
 fn thread_key(threads: [Thread], totals: [Int]) -> Section {
-  var lines: List<Html> = ["<text font-weight='bold'>Threads</text>\n"], y = 0, width = 0
+  var lines: List<Html> = ["<text font-weight='bold'>Threads</text>\n"], y = 0, width = 300
   for id, thread in threads {
     if totals[id] == 0 { continue }
     y += line_height
@@ -137,4 +141,21 @@ fn thread_key(threads: [Thread], totals: [Int]) -> Section {
 fn key_line(y: Int, total: Int, name: Str) -> Html {
   count = total.with_noun("stitch", "stitches")
   "<text x='150' y='{y}' text-anchor='end'>{count}</text><text x='170' y='{y}'>{name}</text>\n"
+}
+
+fn band_notes(plan: Plan, frame: Frame) -> Section {
+  var lines: List<Html> = ["<text font-weight='bold'>Bands, from the verse outward</text>\n"]
+  var y = 0, width = 0
+  for index, border in plan.borders {
+    y += line_height
+    width = max(width, text_width(border.name, 13))
+    lines.push("<text y='{y}'>{border.name}</text>\n")
+    for note in notes.about_band(frame, index) {
+      y += 15
+      width = max(width, 16 + text_width(note, 11))
+      lines.push("<text x='16' y='{y}' font-size='11' fill='#6b6258'>{note}</text>\n")
+    }
+  }
+
+  Section { content: "{lines}", width, height: y }
 }

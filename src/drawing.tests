@@ -46,6 +46,7 @@ test "draws a symbol for each stitch, and leaves unused threads out of the key" 
   expect symbols_on(svg).size == 12
   expect key_of(svg) == Map.of_pairs([("#t1", 12)])
   expect svg.contains("Ruby") and not svg.contains("Unused")
+  expect svg.contains(">Band 1<") and svg.contains("Top and bottom: 5 long")
 }
 
 test "names can't break the SVG" {

@@ -64,6 +64,16 @@ pub fn Frame.add(edit self, strip: Strip, cut: Cut, gap: Extent) {
 
 pub fn Frame.size(self) -> Extent { @opening.with_border(@reach) }
 
+// Returns the bare cloth between the band at `index` and the band, or the opening, inside it.
+pub fn Frame.gap(self, index: Size) -> Extent {
+  band = @bands[index]
+  inner = if index == 0 { Extent { across: 0, down: 0 } } else { @bands[index - 1].reach }
+  Extent {
+    across: band.reach.across - band.strip.height() - inner.across,
+    down: band.reach.down - band.strip.height() - inner.down,
+  }
+}
+
 // Returns how far `position` is inside the nearer end of a band's side. It's negative beyond it.
 fn inset(position: Int, opening: Size, reach: Size) -> Int {
   reach + min(position, opening - 1 - position)

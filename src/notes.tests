@@ -1,0 +1,22 @@
+import ./sketch { strip_of }
+import ./strip { Cut }
+
+fn extent(across: Size, down: Size) -> Extent { Extent { across, down } }
+
+test "tells the gaps, the mirror, the repeats and the flaws" {
+  var frame = Frame.new(extent(3, 1), extent(3, 1))
+  frame.add(strip_of("a"), Cut { column: 0, direction: :leftward }, extent(1, 0))
+  frame.add(strip_of("..... aaa.. ....."), Cut { column: 2, direction: :rightward }, extent(2, 1))
+  expect about_band(frame, 0) == [
+    "Gap inside it: 1 at the sides, 0 at the top and bottom",
+    "Corners: mirrored at column 1, reading leftward; clean",
+    "Top and bottom: 7 long, or 7 repeats; no seam",
+    "Sides: 3 long, or 3 repeats; no seam",
+  ]
+  expect about_band(frame, 1) == [
+    "Gap inside it: 2 at the sides, 1 at the top and bottom",
+    "Corners: mirrored at column 3, reading rightward; clean",
+    "Top and bottom: 17 long, or 3 repeats + 2; turns round at the middle; 1 isolated stitch, 1 stray stitch, 1 broken motif",
+    "Sides: 11 long, or 2 repeats + 1; turns round at the middle; 1 broken motif",
+  ]
+}
