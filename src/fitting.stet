@@ -25,6 +25,11 @@ fn gap_penalty(gap: Extent, least: Size, is_around_verse: Bool) -> Int {
   if is_around_verse { wider / 2 + uneven } else { 2 * wider + 30 * uneven }
 }
 
+// These keep the search quick on any plan, and never cause a refusal. They can only change the
+// result if a plan has over seven bands with the usual gaps, or allows much wider ones.
+const max_widening = 32
+const max_layouts = 5000
+
 // The gaps for the first few bands, and their penalty so far.
 data Layout { opening: Extent, reach: Extent, gaps: List<Extent>, penalty: Int }
 
@@ -73,9 +78,12 @@ fn best_layout(verse: Extent, cloth: Extent, borders: [Border], trials: [Trials]
       size = layout.size()
       layout.penalty += trials[index].penalty(trials[index].best(size), size)
     }
+
+    layouts.sort_by_int(layout => layout.penalty)
+    layouts.truncate(max_layouts)
   }
 
-  layouts.min_by(layout => layout.penalty) else panic("the tightest layout fits")
+  layouts.first() else panic("the tightest layout fits")
 }
 
 fn openings(verse: Extent) -> List<Layout> {
@@ -92,11 +100,12 @@ fn openings(verse: Extent) -> List<Layout> {
 fn with_band(layouts: [Layout], border: Border, room: Extent) -> List<Layout> {
   var by_size = Map<Extent, Layout>()
   least = border.gap.least
+  most = min(border.gap.most, least + max_widening)
   for inner in layouts {
     free_across = (room.across - inner.size().across).floor_div(2) - border.strip.height()
     free_down = (room.down - inner.size().down).floor_div(2) - border.strip.height()
-    for across in least..=min(border.gap.most, free_across) {
-      for down in least..=min(border.gap.most, free_down) {
+    for across in least..=min(most, free_across) {
+      for down in least..=min(most, free_down) {
         gap = Extent { across, down }
         penalty = inner.penalty + gap_penalty(gap, least, inner.gaps.is_empty())
         reach = frame.reach_beyond(inner.reach, gap, border.strip)
