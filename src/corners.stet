@@ -68,9 +68,16 @@ fn Corner.rank(self) -> Int {
   (if @flaws.isolated > 0 { 2 } else { 0 }) + (if @flaws.strays > 0 { 1 } else { 0 })
 }
 
+// Whether `cut` makes a corner with no isolated stitches, or else none does.
+pub spec fn Trials.avoids_isolated(self, cut: Cut) -> Bool {
+  (any corner in @corners { corner.cut == cut and corner.flaws.isolated == 0 })
+    or (every corner in @corners { corner.flaws.isolated > 0 })
+}
+
 // Returns the best corner for a band whose outer edge has this size.
 pub fn Trials.best(self, size: Extent) -> Corner {
   claim @corners.has(result)
+  claim @avoids_isolated(result.cut)
   claim every other in @corners {
     if other.flaws.isolated == 0 { result.flaws.isolated == 0 }
   }

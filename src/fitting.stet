@@ -49,6 +49,11 @@ fn thickness(borders: [Border]) -> Size {
 pub fn fit(verse: Extent, cloth: Extent, borders: [Border]) -> Frame {
   claim fails == not tightest_size(verse, borders).fits_in(cloth)
   claim if succeeds { result.verse == verse and result.size().fits_in(cloth) }
+  claim if succeeds {
+    result.bands.size == borders.size and every index, band in result.bands {
+      band.strip == borders[index].strip and corners.try_all(band.strip).avoids_isolated(band.cut)
+    }
+  }
 
   needed = tightest_size(verse, borders)
   if not needed.fits_in(cloth) { fail ClothTooSmall { needed } }
