@@ -8,15 +8,25 @@ pub fn about_band(frame: Frame, index: Size) -> List<Text> {
   size = frame.opening.with_border(band.reach)
   judge = Judge(band.strip)
   gap = frame.gap(index)
+  spare = if index == 0 { spare_lines(frame) } else { "" }
   corner = faults(judge.flaws(:corner(band.cut)))
   across = side(judge, band, size.across)
   down = side(judge, band, size.down)
   [
-    "Gap inside it: {gap.across} at the sides, {gap.down} at the top and bottom",
+    "Gap inside it: {gap.across} at the sides, {gap.down} at the top and bottom{spare}",
     "Corners: mirrored at column {band.cut.column + 1}, reading {band.cut.direction}; {corner}",
     "Top and bottom: {across}",
     "Sides: {down}",
   ]
+}
+
+// A stitcher who counts out from the verse has to know if it's half a stitch off center.
+fn spare_lines(frame: Frame) -> Text {
+  columns = frame.opening.across - frame.verse.across
+  rows = frame.opening.down - frame.verse.down
+  right = if columns > 0 { "; {columns} more to the right of the verse" } else { "" }
+  below = if rows > 0 { "; {rows} more below the verse" } else { "" }
+  right + below
 }
 
 fn side(judge: Judge, band: Band, length: Size) -> Text {

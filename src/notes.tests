@@ -20,3 +20,15 @@ test "tells the gaps, the mirror, the repeats and the flaws" {
     "Sides: 11 long, or 2 repeats + 1; turns round at the middle; 1 broken motif",
   ]
 }
+
+test "tells when the verse is off center" {
+  var frame = Frame.new(extent(2, 2), extent(3, 3))
+  for _ in 0..2 {
+    frame.add(strip_of("a"), Cut { column: 0, direction: :leftward }, extent(1, 1))
+  }
+
+  gap = "Gap inside it: 1 at the sides, 1 at the top and bottom"
+  expect about_band(frame, 0)[0]
+    == "{gap}; 1 more to the right of the verse; 1 more below the verse"
+  expect about_band(frame, 1)[0] == gap
+}
