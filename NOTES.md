@@ -11,3 +11,15 @@
 3. The frame stays on the cloth, and is only refused if it really can't fit.
 4. If a strip has a corner with no isolated stitches, I get such a corner.
 5. The total for each thread is the number of its symbols on the chart.
+
+## Other rules
+- The frame hugs the verse. It doesn't grow to fill the cloth, and the chart shows only the frame.
+- The verse may be half a stitch off center, with a spare column to its right or row below it, if that suits the strips. The chart's notes say so.
+- Bands are never dropped or reordered to make a frame fit.
+- A corner is the square block where two sides meet. A free dot that the strip itself draws counts as isolated there too.
+- A motif is a group of touching stitches of one thread. It's broken if a mirror cuts it or joins it to its reflection.
+- A gap is widened by at most 32 stitches beyond its least, and the search keeps the best 5,000 layouts after each band. So with over seven bands, or very wide ranges, the gaps may not be the best possible.
+- Repeats are counted along a band's outer edge, corners included.
+- The first 16 threads get drawn symbols, and the rest get numbers. Unused threads aren't in the key.
+- A band needs at least one stitch, and a thread can't be transparent.
+- The chart is saved whole or not at all, and never over the plan's file.
