@@ -36,7 +36,7 @@ data Layout { opening: Extent, reach: Extent, gaps: List<Extent>, penalty: Int }
 fn Layout.size(self) -> Extent { @opening.with_border(@reach) }
 
 // Returns the size of the frame when every gap is as narrow as it may be.
-pub fn tightest_size(verse: Extent, borders: [Border]) -> Extent {
+fn tightest_size(verse: Extent, borders: [Border]) -> Extent {
   reach = thickness(borders)
   verse.with_border(Extent { across: reach, down: reach })
 }
@@ -47,7 +47,8 @@ fn thickness(borders: [Border]) -> Size {
 
 // `borders` go from the verse outward.
 pub fn fit(verse: Extent, cloth: Extent, borders: [Border]) -> Frame {
-  claim fails == not tightest_size(verse, borders).fits_in(cloth)
+  spec all_bands = borders.sum(border => border.gap.least + border.strip.rows.size)
+  claim fails == (2 * all_bands > min(cloth.across - verse.across, cloth.down - verse.down))
   claim if succeeds { result.verse == verse and result.size().fits_in(cloth) }
   claim if succeeds {
     result.bands.size == borders.size and every index, band in result.bands {
