@@ -91,3 +91,73 @@ test "the chart is mirrored, clear of the verse, and agrees with its key" (
 
   expect key_of(svg) == counted
 }
+
+// What a stitcher learns from one symbol: how it looks, and what the key says beside it.
+data Meaning { color: Text, mark: Text, name: Text }
+
+fn meaning_of(svg: Str, symbol: Str) -> Meaning {
+  start = "<g id='{symbol.trim_prefix("#")}'>"
+  expect svg.count(start) == 1
+  (tile, some(mark)) = between(svg, start, "</g>").cut_text("/>") else panic("it has a mark")
+  entry = between(between(svg, "<g id='key'", "</g>"), "<use href='{symbol}'", "</text>\n")
+  name = entry.cut_last('>').1 else panic("it has a name")
+  Meaning { color: between(tile, "fill='", "'"), mark, name }
+}
+
+// Writes a plan whose one band has a stitch of each thread in turn, but skips those in `unused`.
+fn rainbow(colors: [Text], unused: [Int]) -> Text {
+  var text = "verse 90x2\ncloth 92x4\n", row = ""
+  for id, color in colors {
+    letter = Char.of(u32(0x100 + id)) else panic("that's a letter")
+    text.add("thread {letter} {color} Silk {id}\n")
+    if not unused.has(id) { row.push_char(letter) }
+  }
+
+  "{text}gap 0\nband\n {row}\n"
+}
+
+// Expects each square of the chart to show its own thread's color, and to lead to its name and
+// total in the key. No two threads may have the same mark, even on a printer with only black ink.
+fn expect_rainbow(colors: [Text], unused: [Int]) {
+  given = plan.parse(rainbow(colors, unused))
+  fitted = fitting.fit(given.verse, given.cloth, given.borders)
+  svg = draw(given, fitted)
+  var counted = Map<Text, Int>(), owners = Map<Text, Int>()
+  for (x, y), symbol in symbols_on(svg) {
+    id = fitted.thread_at(x - 1, y - 1) else panic("the frame has that stitch")
+    expect owners.get_or_insert(symbol, id) == id
+    counted.increment(symbol)
+  }
+
+  var marks = Set<Text>()
+  for symbol, id in owners {
+    meaning = meaning_of(svg, symbol)
+    expect meaning.color == colors[id] and meaning.name == "Silk {id}"
+    marks.add(meaning.mark.replace("#ffffff", "#000000"))
+  }
+
+  expect marks.size == owners.size == colors.size - unused.size
+  expect counted.values().sum() == 2 * 92 + 2 * 2
+  expect key_of(svg) == counted
+}
+
+test "each symbol has its thread's color, name and total, even past the 16 drawn ones" {
+  colors = List.filled_by(each(2, 16, 17, 18, 45), id => "#{(id * 0x050301).hex(6)}")
+  expect_rainbow(colors, [])
+  expect_rainbow(colors, [each(0, colors.size - 1)])
+}
+
+type Rgb = Int where 0 <= it <= 0xffffff
+
+test "any colors are kept apart, even if two threads have the same one" (palette: [Rgb; 18]) {
+  colors = palette.map(rgb => "#{rgb.hex(6)}")
+  expect_rainbow(colors + [colors[0]], [])
+}
+
+test "a mark is white on a dark thread and black on a pale one, whether drawn or numbered" {
+  (color, ink) = each(("#000080", "#ffffff"), ("#ffffe0", "#000000"))
+  svg = drawn(rainbow(List.filled(18, "{color}"), []))
+  for symbol, _ in key_of(svg) { expect meaning_of(svg, symbol).mark.contains("='{ink}'") }
+  expect meaning_of(svg, "#t15").mark.starts_with("<path")
+  expect meaning_of(svg, "#t16").mark.ends_with(">1</text>")
+}
