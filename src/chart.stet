@@ -5,14 +5,62 @@ import ./strip { ThreadId }
 // `x` and `y` are counted as the frame counts them, from the verse's top left square.
 pub data Stitch { x: Int, y: Int, thread: ThreadId }
 
+spec fn Stitch.is_before(self, x: Int, y: Int) -> Bool { @y < y or (@y == y and @x < x) }
+
+// Whether the stitches go row by row, with no square listed twice.
+pub spec fn in_order(listed: [Stitch]) -> Bool {
+  every later in 0..listed.size {
+    every earlier in 0..later { listed[earlier].is_before(listed[later].x, listed[later].y) }
+  }
+}
+
+// Whether `listed` is just the frame's stitches that come before this square, in order.
+spec fn lists_all_before(listed: [Stitch], frame: Frame, end_x: Int, end_y: Int) -> Bool {
+  in_order(listed)
+    and (every stitch in listed {
+      stitch.is_before(end_x, end_y) and frame.has_stitch(stitch.x, stitch.y, stitch.thread)
+    })
+    and every stitch: Stitch {
+      if stitch.is_before(end_x, end_y) and frame.has_stitch(stitch.x, stitch.y, stitch.thread) {
+        listed.has(stitch)
+      }
+    }
+}
+
 // Returns the stitches row by row.
 pub fn stitches(frame: Frame) -> List<Stitch> {
   claim every stitch in result { frame.thread_at(stitch.x, stitch.y) == stitch.thread }
+
+  // The list has every stitch of every band, just once, and nothing else.
+  claim every stitch: Stitch {
+    result.has(stitch) == frame.has_stitch(stitch.x, stitch.y, stitch.thread)
+  }
+
+  claim in_order(result)
+
+  // So opposite sides of the chart mirror each other, around a bare verse.
+  claim every stitch in result {
+    result.has(Stitch { ..stitch, x: frame.opening.across - 1 - stitch.x })
+      and result.has(Stitch { ..stitch, y: frame.opening.down - 1 - stitch.y })
+  }
+
+  claim every stitch in result {
+    not (0 <= stitch.x < frame.verse.across and 0 <= stitch.y < frame.verse.down)
+  }
+
+  // No stitch is outside the frame's size, which is what's fitted to the cloth.
+  claim every stitch in result {
+    0 <= stitch.x + frame.reach.across < frame.opening.across + 2 * frame.reach.across
+      and 0 <= stitch.y + frame.reach.down < frame.opening.down + 2 * frame.reach.down
+  }
 
   var found = List<Stitch>()
   left = -frame.reach.across
   right = frame.opening.across + frame.reach.across
   for y in -frame.reach.down..frame.opening.down + frame.reach.down {
+    invariant lists_all_before(found, frame, left, y)
+    invariant every stitch in found { frame.thread_at(stitch.x, stitch.y) == stitch.thread }
+
     // The verse is most of a large chart, so it isn't searched.
     skipped = if 0 <= y < frame.verse.down { frame.verse.across } else { 0 }
     add_run(edit found, frame, y, left, 0)
@@ -23,7 +71,15 @@ pub fn stitches(frame: Frame) -> List<Stitch> {
 }
 
 fn add_run(edit found: List<Stitch>, frame: Frame, y: Int, start: Int, end: Int) {
+  proved require start <= end and lists_all_before(found, frame, start, y)
+  claim lists_all_before(found, frame, end, y)
+  claim if every stitch in old found { frame.thread_at(stitch.x, stitch.y) == stitch.thread } {
+    every stitch in found { frame.thread_at(stitch.x, stitch.y) == stitch.thread }
+  }
+
   for x in start..end {
+    invariant lists_all_before(found, frame, x, y)
+
     if frame.thread_at(x, y) is some(thread) { found.push(Stitch { x, y, thread }) }
   }
 }

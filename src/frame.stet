@@ -41,6 +41,26 @@ spec fn clears(band: Band, across: Int, down: Int) -> Bool {
     and band.reach.down - band.strip.rows.size >= down
 }
 
+// What a mirrored corner shows, `x` and `y` squares in from its two outer edges.
+pub spec fn mitered(strip: Strip, cut: Cut, x: Int, y: Int) -> ThreadId? {
+  (row, along) = if y <= x { (y, x) } else { (x, y) }
+  strip.square(
+    row,
+    if cut.direction is :rightward { cut.column + along } else { cut.column - along },
+  )
+}
+
+// The band's own stitch at a square. Each quarter of it is a corner, seen from that corner's edges.
+pub spec fn Band.stitch(self, opening: Extent, x: Int, y: Int) -> ThreadId? {
+  near_x = if 2 * x < opening.across { x } else { opening.across - 1 - x }
+  near_y = if 2 * y < opening.down { y } else { opening.down - 1 - y }
+  mitered(@strip, @cut, near_x + @reach.across, near_y + @reach.down)
+}
+
+pub spec fn Frame.has_stitch(self, x: Int, y: Int, thread: ThreadId) -> Bool {
+  any band in @bands { band.stitch(@opening, x, y) == thread }
+}
+
 // Returns a frame with no bands yet.
 pub fn Frame.new(verse: Extent, opening: Extent) -> Frame {
   require verse.fits_in(opening)
@@ -88,6 +108,8 @@ fn Band.covers(self, opening: Extent, x: Int, y: Int) -> Bool {
 // Measuring from the nearest corner mirrors each side at its middle, and taking the smaller
 // distance as the row mirrors the strip on that corner's diagonal.
 fn Band.thread_at(self, opening: Extent, x: Int, y: Int) -> ThreadId? {
+  claim result == @stitch(opening, x, y)
+
   from_side = inset(x, opening.across, @reach.across)
   from_end = inset(y, opening.down, @reach.down)
   @strip.at(@cut.cell(min(from_side, from_end), max(from_side, from_end)))
@@ -96,6 +118,9 @@ fn Band.thread_at(self, opening: Extent, x: Int, y: Int) -> ThreadId? {
 pub fn Frame.thread_at(self, x: Int, y: Int) -> ThreadId? {
   // Nothing is stitched over the verse.
   claim if 0 <= x < @verse.across and 0 <= y < @verse.down { result is none }
+
+  // Every stitch of every band shows, so none is hidden by another band, and nothing else does.
+  claim every thread: ThreadId { (result == thread) == @has_stitch(x, y, thread) }
 
   for band in @bands {
     if band.covers(@opening, x, y) { return band.thread_at(@opening, x, y) }
@@ -116,4 +141,15 @@ pub proof fn bands_never_overlap(frame: Frame, first: Size, second: Size, x: Int
 
   claim not (frame.bands[first].covers(frame.opening, x, y)
     and frame.bands[second].covers(frame.opening, x, y))
+}
+
+// Every stitch is within the frame's size and off the verse, and has its twins on the far sides.
+pub proof fn stitch_is_well_placed(frame: Frame, x: Int, y: Int, thread: ThreadId) {
+  require frame.has_stitch(x, y, thread)
+
+  claim -frame.reach.across <= x < frame.opening.across + frame.reach.across
+  claim -frame.reach.down <= y < frame.opening.down + frame.reach.down
+  claim not (0 <= x < frame.verse.across and 0 <= y < frame.verse.down)
+  claim frame.has_stitch(frame.opening.across - 1 - x, y, thread)
+  claim frame.has_stitch(x, frame.opening.down - 1 - y, thread)
 }

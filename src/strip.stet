@@ -35,8 +35,15 @@ pub fn Strip.height(self) -> Size { @rows.size }
 // The number of columns in one repeat.
 pub fn Strip.period(self) -> Size { @rows[0].size }
 
+// What the endless strip has at a square. Claims use this in place of `at`.
+pub spec fn Strip.square(self, row: Int, column: Int) -> ThreadId? {
+  if 0 <= row < @rows.size { @rows[row][column.floor_mod(@rows[0].size)] } else { none }
+}
+
 // Returns none for an empty square, and for the cloth above and below the strip.
 pub fn Strip.at(self, cell: Cell) -> ThreadId? {
+  claim result == @square(cell.row, cell.column)
+
   if not 0 <= cell.row < @height() { return none }
   @rows[cell.row][cell.column.floor_mod(@period())]
 }
