@@ -14,6 +14,16 @@ const line_height = 20
 data Section { content: Html, width: Int, height: Int }
 
 pub fn draw(plan: Plan, frame: Frame) -> Text {
+  // The symbols are made from the whole frame's list, and the key from that same list's counts.
+  // - Writing them as SVG is only tested.
+  claim stitch_symbols called and thread_key called
+  claim before stitch_symbols(drawn, listed) { drawn == frame and listed == chart.stitches(frame) }
+  claim before thread_key(threads, counts) {
+    threads == plan.threads and counts.size == threads.size and every id in 0..threads.size {
+      counts[id] == chart.stitches(frame).count(stitch => stitch.thread == id)
+    }
+  }
+
   stitches = chart.stitches(frame)
   totals = chart.totals(stitches, plan.threads.size)
   size = frame.size()

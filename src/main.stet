@@ -34,6 +34,17 @@ fn read_plan(options: Options) -> plan.Plan {
 }
 
 fn run(options: Options) {
+  // What's drawn is the frame that was fitted to this plan.
+  claim before drawing.draw(drawn_plan, drawn_frame) {
+    last read_plan returned wanted
+      and wanted == drawn_plan
+      and last fitting.fit(verse, cloth, borders) returned fitted
+      and verse == wanted.verse
+      and cloth == wanted.cloth
+      and borders == wanted.borders
+      and fitted == drawn_frame
+  }
+
   given = read_plan(options)
   frame = fitting.fit(given.verse, given.cloth, given.borders) catch e {
     fail Failure.no_room(
