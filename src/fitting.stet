@@ -3,11 +3,15 @@
 // Widening a gap lengthens the sides of every band outside it, which changes their repeat counts
 // and where their middles fall. So the gaps are chosen together, for the least total penalty.
 import ./corners { Trials }
-import ./frame { Extent, Frame }
+import ./frame { Band, Extent, Frame }
 import ./strip { Strip }
 
 // How many stitches of bare cloth there may be inside a band.
 pub data Gap { least: Size, most: Size } where least <= most
+
+spec fn Gap.allows(self, across: Int, down: Int) -> Bool {
+  @least <= across <= @most and @least <= down <= @most
+}
 
 pub data Border { name: Text, strip: Strip, gap: Gap }
 
@@ -35,6 +39,41 @@ data Layout { opening: Extent, reach: Extent, gaps: List<Extent>, penalty: Int }
 
 fn Layout.size(self) -> Extent { @opening.with_border(@reach) }
 
+// Whether the verse is in the middle of the opening, or half a stitch from it.
+spec fn is_centered(verse: Extent, opening: Extent) -> Bool {
+  0 <= opening.across - verse.across <= 1 and 0 <= opening.down - verse.down <= 1
+}
+
+// Whether `gap` allows the bare cloth between the band at `index` and whatever is inside it.
+spec fn keeps_gap(bands: [Band], index: Int, gap: Gap) -> Bool {
+  if not 0 <= index < bands.size { return false }
+  band = bands[index]
+  across = band.reach.across - band.strip.rows.size
+  down = band.reach.down - band.strip.rows.size
+  if index == 0 { return gap.allows(across, down) }
+  gap.allows(across - bands[index - 1].reach.across, down - bands[index - 1].reach.down)
+}
+
+// Whether the layout has an allowed gap for each of `borders`, and they add up to its reach.
+spec fn Layout.lays_out(self, verse: Extent, borders: [Border]) -> Bool {
+  heights = borders.sum(border => border.strip.rows.size)
+  is_centered(verse, @opening)
+    and @gaps.size == borders.size
+    and (every index, gap in @gaps { borders[index].gap.allows(gap.across, gap.down) })
+    and @reach.across == heights + @gaps.sum(gap => gap.across)
+    and @reach.down == heights + @gaps.sum(gap => gap.down)
+}
+
+// Whether the layout is within `room`, with `margin` to spare on all four sides.
+spec fn Layout.leaves(self, margin: Int, room: Extent) -> Bool {
+  @opening.across + 2 * (@reach.across + margin) <= room.across
+    and @opening.down + 2 * (@reach.down + margin) <= room.down
+}
+
+spec fn least_thickness(borders: [Border]) -> Int {
+  borders.sum(border => border.gap.least + border.strip.rows.size)
+}
+
 // Returns the size of the frame when every gap is as narrow as it may be.
 fn tightest_size(verse: Extent, borders: [Border]) -> Extent {
   reach = thickness(borders)
@@ -42,6 +81,8 @@ fn tightest_size(verse: Extent, borders: [Border]) -> Extent {
 }
 
 fn thickness(borders: [Border]) -> Size {
+  claim result == least_thickness(borders)
+
   borders.sum(border => border.gap.least + border.strip.height())
 }
 
@@ -56,6 +97,11 @@ pub fn fit(verse: Extent, cloth: Extent, borders: [Border]) -> Frame {
     }
   }
 
+  claim if succeeds { is_centered(verse, result.opening) }
+  claim if succeeds {
+    every index, border in borders { keeps_gap(result.bands, index, border.gap) }
+  }
+
   needed = tightest_size(verse, borders)
   if not needed.fits_in(cloth) { fail ClothTooSmall { needed } }
 
@@ -63,20 +109,39 @@ pub fn fit(verse: Extent, cloth: Extent, borders: [Border]) -> Frame {
   layout = best_layout(verse, cloth, borders, trials)
   var fitted = Frame.new(verse, layout.opening)
   for index, border in borders {
+    invariant fitted.verse == verse
+      and fitted.opening == layout.opening
+      and fitted.bands.size == index
+    invariant index == 0 or fitted.bands[index - 1].reach == fitted.reach
+
+    spec heights = borders[..index].sum(inner => inner.strip.rows.size)
+
+    invariant fitted.reach.across == heights + layout.gaps[..index].sum(inner => inner.across)
+    invariant fitted.reach.down == heights + layout.gaps[..index].sum(inner => inner.down)
+    invariant every inner in 0..index { keeps_gap(fitted.bands, inner, borders[inner].gap) }
+
     gap = layout.gaps[index]
     size = fitted.opening.with_border(frame.reach_beyond(fitted.reach, gap, border.strip))
     fitted.add(border.strip, trials[index].best(size).cut, gap)
   }
 
-  if not fitted.size().fits_in(cloth) { panic("the search only keeps layouts that fit") }
   fitted
 }
 
 // Adds one band at a time. The outer bands only care how large the inner ones came out, so it's
 // enough to keep the best layout of each size.
 fn best_layout(verse: Extent, cloth: Extent, borders: [Border], trials: [Trials]) -> Layout {
+  proved require verse.across + 2 * least_thickness(borders) <= cloth.across
+  proved require verse.down + 2 * least_thickness(borders) <= cloth.down
+  claim result.lays_out(verse, borders) and result.leaves(0, cloth)
+
   var layouts = openings(verse)
   for index, border in borders {
+    invariant every layout in layouts { layout.lays_out(verse, borders[..index]) }
+
+    // The search never runs dry, since its best layout has room for the bands that are left.
+    invariant layouts.size > 0 and layouts[0].leaves(least_thickness(borders[index..]), cloth)
+
     outside = thickness(borders[index + 1..])
     room = Extent { across: cloth.across - 2 * outside, down: cloth.down - 2 * outside }
     layouts = with_band(layouts, border, room)
@@ -101,17 +166,43 @@ fn openings(verse: Extent) -> List<Layout> {
   })
 }
 
+// Whether this is `inner` with one more band, at a gap that its border allows.
+spec fn Layout.extends(self, inner: Layout, border: Border) -> Bool {
+  gap = @gaps.last() else return false
+  @opening == inner.opening
+    and @gaps == inner.gaps + [gap]
+    and border.gap.allows(gap.across, gap.down)
+    and @reach.across == inner.reach.across + gap.across + border.strip.rows.size
+    and @reach.down == inner.reach.down + gap.down + border.strip.rows.size
+}
+
 // Tries every gap that keeps the band within `room`, and returns the best layout of each size. Its
 // penalty includes the gap's, but not yet the band's own.
 fn with_band(layouts: [Layout], border: Border, room: Extent) -> List<Layout> {
+  claim every layout in result {
+    layout.leaves(0, room) and any inner in layouts { layout.extends(inner, border) }
+  }
+
+  claim if layouts.size > 0 and layouts[0].leaves(border.gap.least + border.strip.rows.size, room) {
+    result.size > 0
+  }
+
   var by_size = Map<Extent, Layout>()
   least = border.gap.least
   most = min(border.gap.most, least + max_widening)
-  for inner in layouts {
+  for index, inner in layouts {
+    invariant if index > 0 and layouts[0].leaves(least + border.strip.rows.size, room) {
+      by_size.size > 0
+    }
+
     free_across = (room.across - inner.size().across).floor_div(2) - border.strip.height()
     free_down = (room.down - inner.size().down).floor_div(2) - border.strip.height()
     for across in least..=min(most, free_across) {
+      invariant if across > least and free_down >= least { by_size.size > 0 }
+
       for down in least..=min(most, free_down) {
+        invariant if down > least { by_size.size > 0 }
+
         gap = Extent { across, down }
         penalty = inner.penalty + gap_penalty(gap, least, inner.gaps.is_empty())
         reach = frame.reach_beyond(inner.reach, gap, border.strip)
