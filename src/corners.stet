@@ -1,5 +1,6 @@
 // Tries every place to mirror a strip, and chooses the handsomest for a band of a given size.
 import ./frame { Extent }
+import ./isolation { has_isolated }
 import ./mirror { Flaws, Judge }
 import ./strip { Cut, Direction, Strip }
 
@@ -16,13 +17,29 @@ fn penalty(flaws: Flaws) -> Int {
 
 pub data Corner { cut: Cut, flaws: Flaws }
 
+// Whether the flaws that decide the corner's rank are really those of its cut.
+spec fn Corner.is_judged(self, strip: Strip) -> Bool {
+  (@flaws.isolated > 0) == has_isolated(strip, @cut)
+}
+
 // How every mirror on one strip turned out.
 pub type Trials {
+  pub readonly strip: ProofOnly<Strip>,
   pub readonly corners: List<Corner>,
   period: Size,
   // For each direction, the middle of a side that starts at column 0, by that side's length. A side
   // that's two repeats longer has the same middle.
   middles: List<List<Flaws>>,
+}
+  claim every corner in @corners { corner.is_judged(@strip) }
+  claim every column in 0..@strip.rows[0].size {
+    has_cut(@corners, column, :rightward) and has_cut(@corners, column, :leftward)
+  }
+
+spec fn has_cut(tried: [Corner], column: Int, direction: Direction) -> Bool {
+  any corner in tried {
+    corner.cut.column == column and corner.cut.direction == direction
+  }
 }
 
 pub fn try_all(strip: Strip) -> Trials {
@@ -32,6 +49,8 @@ pub fn try_all(strip: Strip) -> Trials {
     }
   }
 
+  claim result.strip == strip
+
   judge = Judge(strip)
   period = strip.period()
   rightward = corners_toward(judge, period, :rightward)
@@ -40,7 +59,7 @@ pub fn try_all(strip: Strip) -> Trials {
     List.filled_by(2 * period, length => judge.flaws(:middle(Cut { column: 0, direction }, length)))
   })
 
-  Trials { corners: rightward + leftward, period, middles }
+  Trials { strip: proof_only(strip), corners: rightward + leftward, period, middles }
 }
 
 fn corners_toward(judge: Judge, period: Size, direction: Direction) -> List<Corner> {
@@ -74,6 +93,15 @@ pub spec fn Trials.avoids_isolated(self, cut: Cut) -> Bool {
     or (every corner in @corners { corner.flaws.isolated > 0 })
 }
 
+// Any cut at all, in any repeat, has the flaws of one that was tried.
+proof fn Trials.was_tried(self, cut: Cut) {
+  claim any corner in @corners { (corner.flaws.isolated > 0) == has_isolated(@strip, cut) }
+
+  first = Cut { ..cut, column: cut.column.floor_mod(@strip.rows[0].size) }
+  isolation.cuts_repeat(@strip, cut, first)
+  prove has_cut(@corners, first.column, :rightward) and has_cut(@corners, first.column, :leftward)
+}
+
 // Returns the best corner for a band whose outer edge has this size.
 pub fn Trials.best(self, size: Extent) -> Corner {
   claim @corners.has(result)
@@ -86,6 +114,21 @@ pub fn Trials.best(self, size: Extent) -> Corner {
     if other.flaws.isolated == 0 and other.flaws.strays == 0 { result.flaws.strays == 0 }
   }
 
+  claim is_preferred(@strip, result.cut)
+
+  prove every cut: Cut {
+    any corner in @corners { (corner.flaws.isolated > 0) == has_isolated(@strip, cut) }
+  } by {
+    @was_tried(cut)
+  }
+
   @corners.min_by(corner => (corner.rank(), @penalty(corner, size)))
     else panic("a strip has at least one column")
+}
+
+// Whether `cut` leaves no stitch isolated in the corner, or else every cut leaves some.
+pub spec fn is_preferred(strip: Strip, cut: Cut) -> Bool {
+  every other: Cut {
+    if has_isolated(strip, cut) { has_isolated(strip, other) }
+  }
 }

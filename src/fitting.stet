@@ -97,6 +97,10 @@ pub fn fit(verse: Extent, cloth: Extent, borders: [Border]) -> Frame {
     }
   }
 
+  claim if succeeds {
+    every band in result.bands { corners.is_preferred(band.strip, band.cut) }
+  }
+
   claim if succeeds { is_centered(verse, result.opening) }
   claim if succeeds {
     every index, border in borders { keeps_gap(result.bands, index, border.gap) }

@@ -1,4 +1,6 @@
 // What a strip looks like in a mirror, and what the mirror spoils.
+import ./frame { mitered }
+import ./isolation { has_isolated, is_bare_around, is_isolated }
 import ./motifs { Motif }
 import ./strip { Cell, Cut, Strip, ThreadId }
 import ./texture { Patch, Texture }
@@ -21,18 +23,61 @@ fn Mirror.source(self, cell: Cell) -> Cell {
   }
 }
 
-fn Mirror.shows(self, strip: Strip, cell: Cell) -> ThreadId? { strip.at(@source(cell)) }
+// How far `cell` is from the corner, in a claim's exact arithmetic.
+spec fn distance(cut: Cut, cell: Cell) -> Int {
+  if cut.direction is :rightward { cell.column - cut.column } else { cut.column - cell.column }
+}
+
+fn Mirror.shows(self, strip: Strip, cell: Cell) -> ThreadId? {
+  claim if self is :corner(cut) { result == mitered(strip, cut, distance(cut, cell), cell.row) }
+
+  strip.at(@source(cell))
+}
+
+spec fn has_square(cells: [Cell], cut: Cut, x: Int, y: Int) -> Bool {
+  any cell in cells { distance(cut, cell) == x and cell.row == y }
+}
+
+spec fn has_columns(cells: [Cell], strip: Strip, cut: Cut, start: Int, end: Int) -> Bool {
+  every x in start..end {
+    every y in 0..strip.rows.size { has_square(cells, cut, x, y) }
+  }
+}
+
+// Returns what's seen on the eight squares that touch `cell`, clockwise.
+fn Mirror.around(self, strip: Strip, cell: Cell) -> List<ThreadId?> {
+  claim if self is :corner(cut) {
+    result.all(next => next is none) == is_bare_around(strip, cut, distance(cut, cell), cell.row)
+  }
+
+  cell.neighbors().map(next => @shows(strip, next))
+}
 
 // Returns the squares to judge: a corner's whole block, or the columns at the middle of a side.
 fn Mirror.zone(self, strip: Strip) -> List<Cell> {
+  claim if self is :corner(corner) {
+    every cell in result {
+      0 <= cell.row < strip.rows.size and 0 <= distance(corner, cell) < strip.rows.size
+    }
+  }
+
+  claim if self is :corner(corner) { has_columns(result, strip, corner, 0, strip.rows.size) }
+
   (cut, first, last) = match self {
     :corner(cut) => (cut, 0, strip.height() - 1)
     :middle(cut, length) => (cut, (length - 1).floor_div(2), length.floor_div(2))
   }
 
   var cells = List<Cell>()
-  for along in first..=last {
-    for row in 0..strip.height() { cells.push(cut.cell(row, along)) }
+  for along in first..last + 1 {
+    invariant has_columns(cells, strip, cut, first, along)
+
+    for row in 0..strip.height() {
+      invariant has_columns(cells, strip, cut, first, along)
+      invariant every y in 0..row { has_square(cells, cut, along, y) }
+
+      cells.push(cut.cell(row, along))
+    }
   }
 
   cells
@@ -49,13 +94,15 @@ pub data Flaws {
 }
 
 // A strip, and what has to be known about it to judge any of its mirrors.
-pub type Judge { strip: Strip, motifs: List<Motif>, texture: Texture }
+pub type Judge { pub readonly strip: Strip, motifs: List<Motif>, texture: Texture }
 
 pub fn Judge.new(strip: Strip) -> Judge {
   Judge { strip, motifs: motifs.find(strip), texture: Texture(strip) }
 }
 
 pub fn Judge.flaws(self, mirror: Mirror) -> Flaws {
+  claim if mirror is :corner(cut) { (result.isolated > 0) == has_isolated(@strip, cut) }
+
   var flaws = Flaws {}
   zone = mirror.zone(@strip)
   @check_stitches(mirror, zone, edit flaws)
@@ -69,9 +116,25 @@ pub fn Judge.flaws(self, mirror: Mirror) -> Flaws {
 }
 
 fn Judge.check_stitches(self, mirror: Mirror, zone: [Cell], edit flaws: Flaws) {
-  for cell in zone {
+  claim if mirror is :corner(cut) {
+    flaws.isolated
+      == old flaws.isolated
+        + zone.count(cell => is_isolated(@strip, cut, distance(cut, cell), cell.row))
+  }
+
+  for done, cell in zone {
+    invariant if mirror is :corner(cut) {
+      flaws.isolated
+        == old flaws.isolated
+          + zone[..done].count(seen => is_isolated(@strip, cut, distance(cut, seen), seen.row))
+    }
+
     thread = mirror.shows(@strip, cell) else continue
-    around = cell.neighbors().map(next => mirror.shows(@strip, next))
+    around = mirror.around(@strip, cell)
+    prove if mirror is :corner(cut) {
+      around.all(next => next is none) == is_isolated(@strip, cut, distance(cut, cell), cell.row)
+    }
+
     if around.all(next => next is none) { flaws.isolated += 1 }
 
     had_company = mirror.source(cell).neighbors().any(next => @strip.at(next) == thread)
