@@ -1,6 +1,6 @@
 // Tries every place to mirror a strip, and chooses the handsomest for a band of a given size.
 import ./frame { Extent }
-import ./isolation { has_isolated }
+import ./isolation { has_isolated, has_strays }
 import ./mirror { Flaws, Judge }
 import ./strip { Cut, Direction, Strip }
 
@@ -17,9 +17,9 @@ fn penalty(flaws: Flaws) -> Int {
 
 pub data Corner { cut: Cut, flaws: Flaws }
 
-// Whether the flaws that decide the corner's rank are really those of its cut.
-spec fn Corner.is_judged(self, strip: Strip) -> Bool {
-  (@flaws.isolated > 0) == has_isolated(strip, @cut)
+// Whether the flaws that decide a corner's rank are really those of this cut.
+spec fn describes(flaws: Flaws, strip: Strip, cut: Cut) -> Bool {
+  (flaws.isolated > 0) == has_isolated(strip, cut) and (flaws.strays > 0) == has_strays(strip, cut)
 }
 
 // How every mirror on one strip turned out.
@@ -31,7 +31,7 @@ pub type Trials {
   // that's two repeats longer has the same middle.
   middles: List<List<Flaws>>,
 }
-  claim every corner in @corners { corner.is_judged(@strip) }
+  claim every corner in @corners { describes(corner.flaws, @strip, corner.cut) }
   claim every column in 0..@strip.rows[0].size {
     has_cut(@corners, column, :rightward) and has_cut(@corners, column, :leftward)
   }
@@ -93,9 +93,21 @@ pub spec fn Trials.avoids_isolated(self, cut: Cut) -> Bool {
     or (every corner in @corners { corner.flaws.isolated > 0 })
 }
 
+// Whether no other cut of the strip is ahead of `cut`. A corner with no isolated stitch is ahead of
+// any that has one, and of two that are alike in that, one with no strays is ahead.
+pub spec fn is_preferred(strip: Strip, cut: Cut) -> Bool {
+  every other: Cut {
+    if has_isolated(strip, cut) != has_isolated(strip, other) {
+      has_isolated(strip, other)
+    } else {
+      has_strays(strip, other) or not has_strays(strip, cut)
+    }
+  }
+}
+
 // Any cut at all, in any repeat, has the flaws of one that was tried.
 proof fn Trials.was_tried(self, cut: Cut) {
-  claim any corner in @corners { (corner.flaws.isolated > 0) == has_isolated(@strip, cut) }
+  claim any corner in @corners { describes(corner.flaws, @strip, cut) }
 
   first = Cut { ..cut, column: cut.column.floor_mod(@strip.rows[0].size) }
   isolation.cuts_repeat(@strip, cut, first)
@@ -117,18 +129,11 @@ pub fn Trials.best(self, size: Extent) -> Corner {
   claim is_preferred(@strip, result.cut)
 
   prove every cut: Cut {
-    any corner in @corners { (corner.flaws.isolated > 0) == has_isolated(@strip, cut) }
+    any corner in @corners { describes(corner.flaws, @strip, cut) }
   } by {
     @was_tried(cut)
   }
 
   @corners.min_by(corner => (corner.rank(), @penalty(corner, size)))
     else panic("a strip has at least one column")
-}
-
-// Whether `cut` leaves no stitch isolated in the corner, or else every cut leaves some.
-pub spec fn is_preferred(strip: Strip, cut: Cut) -> Bool {
-  every other: Cut {
-    if has_isolated(strip, cut) { has_isolated(strip, other) }
-  }
 }

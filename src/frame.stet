@@ -43,11 +43,7 @@ spec fn clears(band: Band, across: Int, down: Int) -> Bool {
 
 // What a mirrored corner shows, `x` and `y` squares in from its two outer edges.
 pub spec fn mitered(strip: Strip, cut: Cut, x: Int, y: Int) -> ThreadId? {
-  (row, along) = if y <= x { (y, x) } else { (x, y) }
-  strip.square(
-    row,
-    if cut.direction is :rightward { cut.column + along } else { cut.column - along },
-  )
+  if y <= x { strip.read_from(cut, y, x) } else { strip.read_from(cut, x, y) }
 }
 
 // The band's own stitch at a square. Each quarter of it is a corner, seen from that corner's edges.

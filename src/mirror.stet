@@ -1,6 +1,8 @@
 // What a strip looks like in a mirror, and what the mirror spoils.
 import ./frame { mitered }
-import ./isolation { has_isolated, is_bare_around, is_isolated }
+import ./isolation {
+  has_isolated, has_strays, is_bare_around, is_isolated, is_stray, touched, touches,
+}
 import ./motifs { Motif }
 import ./strip { Cell, Cut, Strip, ThreadId }
 import ./texture { Patch, Texture }
@@ -50,7 +52,22 @@ fn Mirror.around(self, strip: Strip, cell: Cell) -> List<ThreadId?> {
     result.all(next => next is none) == is_bare_around(strip, cut, distance(cut, cell), cell.row)
   }
 
+  claim if self is :corner(cut) {
+    every thread: ThreadId {
+      result.has(thread) == touches(strip, cut, distance(cut, cell), cell.row, thread)
+    }
+  }
+
   cell.neighbors().map(next => @shows(strip, next))
+}
+
+// Whether the stitch that's seen at `cell` touches more of `thread` in the strip itself.
+fn Mirror.had_company(self, strip: Strip, cell: Cell, thread: ThreadId) -> Bool {
+  claim if self is :corner(cut) {
+    result == touched(strip, cut, distance(cut, cell), cell.row, thread)
+  }
+
+  @source(cell).neighbors().any(next => strip.at(next) == thread)
 }
 
 // Returns the squares to judge: a corner's whole block, or the columns at the middle of a side.
@@ -102,6 +119,7 @@ pub fn Judge.new(strip: Strip) -> Judge {
 
 pub fn Judge.flaws(self, mirror: Mirror) -> Flaws {
   claim if mirror is :corner(cut) { (result.isolated > 0) == has_isolated(@strip, cut) }
+  claim if mirror is :corner(cut) { (result.strays > 0) == has_strays(@strip, cut) }
 
   var flaws = Flaws {}
   zone = mirror.zone(@strip)
@@ -115,18 +133,24 @@ pub fn Judge.flaws(self, mirror: Mirror) -> Flaws {
   flaws
 }
 
+spec fn isolated_among(cells: [Cell], strip: Strip, cut: Cut) -> Int {
+  cells.count(cell => is_isolated(strip, cut, distance(cut, cell), cell.row))
+}
+
+spec fn strays_among(cells: [Cell], strip: Strip, cut: Cut) -> Int {
+  cells.count(cell => is_stray(strip, cut, distance(cut, cell), cell.row))
+}
+
 fn Judge.check_stitches(self, mirror: Mirror, zone: [Cell], edit flaws: Flaws) {
   claim if mirror is :corner(cut) {
-    flaws.isolated
-      == old flaws.isolated
-        + zone.count(cell => is_isolated(@strip, cut, distance(cut, cell), cell.row))
+    flaws.isolated == old flaws.isolated + isolated_among(zone, @strip, cut)
+      and flaws.strays == old flaws.strays + strays_among(zone, @strip, cut)
   }
 
   for done, cell in zone {
     invariant if mirror is :corner(cut) {
-      flaws.isolated
-        == old flaws.isolated
-          + zone[..done].count(seen => is_isolated(@strip, cut, distance(cut, seen), seen.row))
+      flaws.isolated == old flaws.isolated + isolated_among(zone[..done], @strip, cut)
+        and flaws.strays == old flaws.strays + strays_among(zone[..done], @strip, cut)
     }
 
     thread = mirror.shows(@strip, cell) else continue
@@ -137,8 +161,7 @@ fn Judge.check_stitches(self, mirror: Mirror, zone: [Cell], edit flaws: Flaws) {
 
     if around.all(next => next is none) { flaws.isolated += 1 }
 
-    had_company = mirror.source(cell).neighbors().any(next => @strip.at(next) == thread)
-    if had_company and not around.has(thread) { flaws.strays += 1 }
+    if mirror.had_company(@strip, cell, thread) and not around.has(thread) { flaws.strays += 1 }
     if not @texture.has(Patch { thread, around }) { flaws.kinks += 1 }
   }
 }

@@ -65,3 +65,8 @@ pub fn Cut.cell(self, row: Int, along: Int) -> Cell {
 
 // Returns how many stitches `cell` is from the corner, or a negative number if it's behind it.
 pub fn Cut.along(self, cell: Cell) -> Int { (cell.column - @column) * @direction.step }
+
+// What the strip has `along` stitches from a cut, with no mirror in the way.
+pub spec fn Strip.read_from(self, cut: Cut, row: Int, along: Int) -> ThreadId? {
+  @square(row, if cut.direction is :rightward { cut.column + along } else { cut.column - along })
+}
