@@ -88,6 +88,7 @@ fn thickness(borders: [Border]) -> Size {
 
 // `borders` go from the verse outward.
 pub fn fit(verse: Extent, cloth: Extent, borders: [Border]) -> Frame {
+  claim terminates
   spec all_bands = borders.sum(border => border.gap.least + border.strip.rows.size)
   claim fails == (2 * all_bands > min(cloth.across - verse.across, cloth.down - verse.down))
   claim if succeeds { result.verse == verse and result.size().fits_in(cloth) }

@@ -2,6 +2,8 @@
 //
 // A group that runs into its own next repeat, such as a vine or a ruled line, isn't a motif. It has
 // no ends, so a mirror has to cross it somewhere.
+part proofs/motifs
+
 import ./strip { Cell, Strip, ThreadId }
 
 // One copy of a motif. The others are whole repeats to its left and right.
@@ -27,6 +29,8 @@ fn trace_group(strip: Strip, start: Cell, thread: ThreadId, edit seen: Set<Cell>
   var motif = Motif { thread, cells: Set(), first_column: start.column, last_column: start.column }
   var pending: List<Cell> = [start], is_endless = false
   while pending.pop() is some(cell) {
+    decreases (unseen(strip, seen), pending.size)
+
     if strip.at(cell) != thread or motif.cells.has(cell) { continue }
 
     in_first_repeat = Cell { ..cell, column: cell.column.floor_mod(strip.period()) }
@@ -35,7 +39,9 @@ fn trace_group(strip: Strip, start: Cell, thread: ThreadId, edit seen: Set<Cell>
       continue
     }
 
+    spec earlier = seen
     seen.add(in_first_repeat)
+    proof one_fewer_unseen(strip, earlier, seen, in_first_repeat)
     motif.cells.add(cell)
     motif.first_column = min(motif.first_column, cell.column)
     motif.last_column = max(motif.last_column, cell.column)
