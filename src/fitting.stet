@@ -39,6 +39,9 @@ data Layout { opening: Extent, reach: Extent, gaps: List<Extent>, penalty: Int }
 
 fn Layout.size(self) -> Extent { @opening.with_border(@reach) }
 
+// This sum is apart from the search, so that `fit` can claim that the search itself never panics.
+fn Layout.penalty_plus(self, more: Int) -> Int { @penalty + more }
+
 // Whether the verse is in the middle of the opening, or half a stitch from it.
 spec fn is_centered(verse: Extent, opening: Extent) -> Bool {
   0 <= opening.across - verse.across <= 1 and 0 <= opening.down - verse.down <= 1
@@ -88,7 +91,6 @@ fn thickness(borders: [Border]) -> Size {
 
 // `borders` go from the verse outward.
 pub fn fit(verse: Extent, cloth: Extent, borders: [Border]) -> Frame {
-  claim terminates
   spec all_bands = borders.sum(border => border.gap.least + border.strip.rows.size)
   claim fails == (2 * all_bands > min(cloth.across - verse.across, cloth.down - verse.down))
   claim if succeeds { result.verse == verse and result.size().fits_in(cloth) }
@@ -106,6 +108,33 @@ pub fn fit(verse: Extent, cloth: Extent, borders: [Border]) -> Frame {
   claim if succeeds {
     every index, border in borders { keeps_gap(result.bands, index, border.gap) }
   }
+
+  // So a plan that fits gets a frame, as the search always ends with a layout.
+  // - The functions that are listed add up sizes and score mirrors. They could overflow on numbers
+  //   far beyond a plan's limits, so that they don't panic is only tested.
+  claim terminates
+  claim never panics except [
+    thickness,
+    openings,
+    gap_penalty,
+    Layout.penalty_plus,
+    frame.reach_beyond,
+    frame.Extent.with_border,
+    corners.penalty,
+    corners.Trials.penalty,
+    corners.Trials.middle,
+    mirror.Mirror.source,
+    mirror.Mirror.zone,
+    mirror.Judge.check_stitches,
+    mirror.Judge.check_motifs,
+    mirror.Judge.bareness,
+    mirror.Judge.has_seam,
+    strip.Cell.moved,
+    strip.Cut.cell,
+    strip.Cut.along,
+    prelude.Slice.sum,
+    prelude.overflow,
+  ]
 
   needed = tightest_size(verse, borders)
   if not needed.fits_in(cloth) { fail ClothTooSmall { needed } }
@@ -138,6 +167,7 @@ pub fn fit(verse: Extent, cloth: Extent, borders: [Border]) -> Frame {
 fn best_layout(verse: Extent, cloth: Extent, borders: [Border], trials: [Trials]) -> Layout {
   proved require verse.across + 2 * least_thickness(borders) <= cloth.across
   proved require verse.down + 2 * least_thickness(borders) <= cloth.down
+  proved require trials.size == borders.size
   claim result.lays_out(verse, borders) and result.leaves(0, cloth)
 
   var layouts = openings(verse)
@@ -152,7 +182,7 @@ fn best_layout(verse: Extent, cloth: Extent, borders: [Border], trials: [Trials]
     layouts = with_band(layouts, border, room)
     for edit layout in layouts {
       size = layout.size()
-      layout.penalty += trials[index].penalty(trials[index].best(size), size)
+      layout.penalty = layout.penalty_plus(trials[index].penalty(trials[index].best(size), size))
     }
 
     layouts.sort_by_int(layout => layout.penalty)
@@ -209,7 +239,7 @@ fn with_band(layouts: [Layout], border: Border, room: Extent) -> List<Layout> {
         invariant if down > least { by_size.size > 0 }
 
         gap = Extent { across, down }
-        penalty = inner.penalty + gap_penalty(gap, least, inner.gaps.is_empty())
+        penalty = inner.penalty_plus(gap_penalty(gap, least, inner.gaps.is_empty()))
         reach = frame.reach_beyond(inner.reach, gap, border.strip)
         size = inner.opening.with_border(reach)
         if by_size.get(size) is some(known) and known.penalty <= penalty { continue }

@@ -117,3 +117,31 @@ test "a corner has no isolated stitch if any cut would stitch one like that" (
     }
   }
 }
+
+// The claim that `fit` never panics leaves out its sums, so these tests try them at a plan's
+// limits.
+test "a plan of any size that can be written gets a frame, or the size that it needs" (
+  small: SmallStrip,
+  verse: (u16, u16),
+  least: u16,
+  stretch: Few,
+) {
+  border = Border { name: "", strip: small.strip(), gap: Gap { least, most: Int(least) + stretch } }
+  added = 2 * (Int(least) + small.height)
+  tightest = extent(verse.0 + added, verse.1 + added)
+  fitted = fit(extent(verse.0, verse.1), extent(65_535, 65_535), [border]) catch refusal {
+    expect refusal.needed == tightest and max(tightest.across, tightest.down) > 65_535
+    return
+  }
+
+  expect tightest.fits_in(fitted.size()) and fitted.size().fits_in(extent(65_535, 65_535))
+}
+
+test "the widest gaps are fitted to the largest cloth, or refused, without overflowing" {
+  cloth = extent(65_535, 65_535)
+  expect fit(extent(1, 1), cloth, [border_of(diamonds, 32_764, 65_535)]).size() == cloth
+  too_many = List.filled(40_000, border_of("a", 65_535, 65_535))
+  expect fit(cloth, cloth, too_many) fails ClothTooSmall {
+    needed: Extent { across: 5_242_945_535, down: 5_242_945_535 },
+  }
+}
