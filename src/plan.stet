@@ -35,8 +35,28 @@ type Reader {
   next_gap: (Int, Gap)? = none,  // with its line
   band: OpenBand? = none,
 }
+  claim if @verse is some(verse) { verse.across > 0 and verse.down > 0 }
+  claim every border in @borders { has_threads(border.strip.rows, @threads.size) }
+  claim if @band is some(band) { has_threads(band.rows, @threads.size) }
+
+// Whether every stitch is in one of the first `count` threads.
+spec fn has_threads(rows: [List<ThreadId?>], count: Int) -> Bool {
+  every row in rows {
+    every square in row {
+      if square is some(id) { id < count }
+    }
+  }
+}
 
 pub fn parse(text: Str) -> Plan {
+  // A corner can only be judged by itself if the verse keeps it apart from the other three.
+  claim if succeeds { result.verse.across > 0 and result.verse.down > 0 }
+
+  // So the key has a place for every stitch.
+  claim if succeeds {
+    every border in result.borders { has_threads(border.strip.rows, result.threads.size) }
+  }
+
   var reader = Reader {}
   for index, line in text.trim_prefix("\u{feff}").lines() {
     reader.line = index + 1
