@@ -71,7 +71,8 @@ test "the chart is mirrored, clear of the verse, and agrees with its key" (
     }),
   }
 
-  svg = draw(given, fitting.fit(given.verse, given.cloth, given.borders))
+  fitted = fitting.fit(given.verse, given.cloth, given.borders)
+  svg = draw(given, fitted)
 
   cloth = between(svg, "{grid_top})'>\n<rect", "/>")
   (width, height) = (number(cloth, "width") / 12, number(cloth, "height") / 12)
@@ -90,6 +91,16 @@ test "the chart is mirrored, clear of the verse, and agrees with its key" (
   }
 
   expect key_of(svg) == counted
+  expect svg.contains(
+    ">{charted.size.with_noun("stitch", "stitches")}</text><text x='170' y='{20 * (counted.size + 1)}'>in all<"
+  )
+
+  // A stitcher counts out from the verse, so each square has to be right from there.
+  for y in 0..height {
+    for x in 0..width {
+      expect charted.get((x, y)) == fitted.thread_at(x - left, y - top).map(id => "#t{id}")
+    }
+  }
 }
 
 // What a stitcher learns from one symbol: how it looks, and what the key says beside it.
@@ -160,4 +171,48 @@ test "a mark is white on a dark thread and black on a pale one, whether drawn or
   for symbol, _ in key_of(svg) { expect meaning_of(svg, symbol).mark.contains("='{ink}'") }
   expect meaning_of(svg, "#t15").mark.starts_with("<path")
   expect meaning_of(svg, "#t16").mark.ends_with(">1</text>")
+}
+
+test "the whole key is on the page, with each symbol on the line that names it" {
+  svg = drawn(rainbow(List.filled(each(1, 45), "navy"), []))
+  key_top = between(svg, "<g id='key' transform='translate({margin} ", ")").to_int()
+    else panic("that's a number")
+  for entry in between(svg, "<g id='key'", "</g>").split_text("<use").list()[1..] {
+    top = number(entry, "y")
+    baseline = number(between(entry, "<text x='170'", ">"), "y")
+    expect top < baseline <= top + 12
+    expect key_top + baseline + 20 < number(svg, "height")
+  }
+
+  expect margin + 92 * 12 < number(svg, "width")
+}
+
+const two_bands = """
+  verse 25 x 17
+  cloth 40 x 30
+  thread r red
+  gap 0
+  band Inner
+    r
+  gap 2
+  band Outer
+    r
+  """
+
+test "every tenth line is heavy and numbered, and the arrows point to the center" {
+  svg = drawn(two_bands)
+  expect svg.contains("'M0 0H396V300H0zM120 0V300M240 0V300M360 0V300M0 120H396M0 240H396'")
+  numbers = between(svg, "<g font-size='10'>", "</g>").split_text("<text").list()[1..]
+  expect numbers.map(tag => "{max(number(tag, "x"), number(tag, "y")) / 12}")
+    == ["10", "20", "30", "10", "20"]
+  expect numbers.map(tag => between(tag, ">", "<")) == ["10", "20", "30", "10", "20"]
+  expect ["M198 -1l", "M198 301l", "M-1 150l", "M397 150l"].all(arrow => svg.contains(arrow))
+}
+
+test "the page gives the sizes, and each band's own notes below its name" {
+  svg = drawn(two_bands)
+  expect svg.contains(">33 × 25 stitches, on cloth of 40 × 30<")
+    and svg.contains(">Verse, 25 × 17<")
+  expect between(svg, ">Inner<", ">Outer<").contains("Top and bottom: 27 long")
+  expect between(svg, ">Outer<", "</svg>").contains("Top and bottom: 33 long")
 }
