@@ -18,6 +18,7 @@
 - Bands are never dropped or reordered to make a frame fit.
 - A corner is the square block where two sides meet. A free dot that the strip itself draws counts as isolated there too.
 - A motif is a group of touching stitches of one thread. It's broken if a mirror cuts it or joins it to its reflection.
+- The middle of a side is judged as if its corners were far away. So on a very short side, the notes may tell of a seam or a flaw there that can't be seen.
 - A gap is widened by at most 32 stitches beyond its least, and the search keeps the best 5,000 layouts after each band. So with over seven bands, or very wide ranges, the gaps may not be the best possible.
 - Repeats are counted along a band's outer edge, corners included.
 - The first 16 threads get drawn symbols, and the rest get numbers. Unused threads aren't in the key.

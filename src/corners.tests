@@ -1,5 +1,6 @@
 import ./frame { Frame }
 import ./sketch { SmallStrip, isolated_in_corner, strip_of }
+import ./strip { ThreadId }
 
 type Length = Int where 1 <= it <= 12
 
@@ -55,4 +56,54 @@ test "a corner with no isolated stitch wins even with a higher penalty" {
   best = trials.best(size)
   expect best.flaws.isolated == 0
   expect trials.corners.any(other => trials.penalty(other, size) < trials.penalty(best, size))
+}
+
+// Returns the stitches on the eight squares around this one.
+fn touching(x: Int, y: Int, look: fn(Int, Int) -> ThreadId?) -> List<ThreadId> {
+  var found = List<ThreadId>()
+  for near_y in y - 1..=y + 1 {
+    for near_x in x - 1..=x + 1 {
+      if (near_x, near_y) != (x, y) and look(near_x, near_y) is some(thread) { found.push(thread) }
+    }
+  }
+
+  found
+}
+
+// The proofs only say whether a corner has any flaws, and the chart's notes say how many. A middle
+// is judged as if its corners were far away (see NOTES.md), so these sides are over two repeats
+// long.
+test "the counts and seams in the notes are those of the stitched band" (
+  small: SmallStrip,
+  extra: Length,
+) {
+  strip = small.strip()
+  height = strip.height()
+  trials = try_all(strip)
+  for corner in trials.corners {
+    stitched = band(strip, corner.cut, Extent { across: 2 * strip.period() + extra, down: 3 })
+    length = stitched.size().across
+    var at_corner = Flaws {}, at_middle = Flaws {}
+    for y in 0..height {
+      for x in 0..length {
+        seen = stitched.thread_at(x - height, y - height)
+        is_on_side = height <= x < length - height
+        if is_on_side and seen != strip.at(corner.cut.cell(y, x)) { at_middle.has_seam = true }
+        thread = seen else continue
+        if x >= height and (2 * x + 1 - length).abs() > 1 { continue }
+
+        near = min(x, length - 1 - x)
+        now = touching(x - height, y - height, (a, b) => stitched.thread_at(a, b))
+        was = touching(max(near, y), min(near, y), (a, b) => strip.at(corner.cut.cell(b, a)))
+        edit counts = if is_on_side { at_middle } else { at_corner }
+        if now.is_empty() { counts.isolated += 1 }
+        if was.has(thread) and not now.has(thread) { counts.strays += 1 }
+      }
+    }
+
+    middle = trials.middle(corner.cut, length)
+    expect (corner.flaws.isolated, corner.flaws.strays) == (at_corner.isolated, at_corner.strays)
+    expect (middle.isolated, middle.strays) == (at_middle.isolated, at_middle.strays)
+    expect middle.has_seam == at_middle.has_seam
+  }
 }

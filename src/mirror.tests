@@ -49,3 +49,10 @@ test "motifs that are whole but unevenly spaced make a seam" {
   expect flaws("a.....", :middle(rightward(0), 7)) == Flaws {}
   expect flaws("a.....", :middle(rightward(0), each(5, 6, 8))) == Flaws { has_seam: true }
 }
+
+test "a seam is found wherever in a long repeat it is" {
+  strip = "{".".repeat(each(0..20))}a".pad_end(21, '.')
+  column = strip.find('a') else panic("it has a stitch")
+  expect not flaws(strip, :middle(rightward(0), 2 * column + 1)).has_seam
+  expect flaws(strip, :middle(rightward(0), 2 * column + 2)).has_seam
+}

@@ -32,3 +32,22 @@ test "tells when the verse is off center" {
     == "{gap}; 1 more to the right of the verse; 1 more below the verse"
   expect about_band(frame, 1)[0] == gap
 }
+
+test "a spare column isn't told as a spare row, nor a row as a column" {
+  (opening, words) = each((extent(3, 2), "to the right of"), (extent(2, 3), "below"))
+  var frame = Frame.new(extent(2, 2), opening)
+  frame.add(strip_of("a"), Cut { column: 0, direction: :leftward }, extent(1, 1))
+  expect about_band(frame, 0)[0]
+    == "Gap inside it: 1 at the sides, 1 at the top and bottom; 1 more {words} the verse"
+}
+
+test "tells the flaws that are left in a corner, each by its own name" {
+  (picture, words) = each(
+    ("..... aaa.. .....", "1 isolated stitch, 1 stray stitch, 1 broken motif"),
+    ("bbbbb aaa.. .....", "1 stray stitch, 1 broken motif"),
+    (".a... ..... .....", "1 isolated stitch"),
+  )
+  var frame = Frame.new(extent(9, 9), extent(9, 9))
+  frame.add(strip_of(picture), Cut { column: 1, direction: :rightward }, extent(0, 0))
+  expect about_band(frame, 0)[1] == "Corners: mirrored at column 2, reading rightward; {words}"
+}
