@@ -1,4 +1,5 @@
 import ./mirror { Flaws }
+import ./plan
 import ./sketch { SmallStrip, isolated_in_corner, strip_of }
 import ./strip { Cut, Direction }
 
@@ -144,4 +145,19 @@ test "the widest gaps are fitted to the largest cloth, or refused, without overf
   expect fit(cloth, cloth, too_many) fails ClothTooSmall {
     needed: Extent { across: 5_242_945_535, down: 5_242_945_535 },
   }
+}
+
+test "seven bands with the usual gaps lose no layout to the search's limits" {
+  given = plan.parse("verse 9x9\ncloth 999x999\nthread r red\n" + "band\n r\n".repeat(7))
+  var layouts = openings(given.verse)
+  for border in given.borders { layouts = with_band(layouts, border, given.cloth) }
+
+  // Each way, the gaps can add up to any of 9 to 42, with or without a spare line.
+  expect layouts.size == (2 * 34).pow(2) and layouts.size <= max_layouts
+}
+
+test "a gap is widened by up to 32 stitches" {
+  layouts = with_band(openings(extent(1, 1)), border_of("a", 5, 500), extent(999, 999))
+  expect layouts.map(layout => layout.gaps[0].across).max() == 37
+  expect layouts.size == 4 * 33 * 33
 }
