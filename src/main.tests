@@ -15,6 +15,9 @@ test "prints the chart, or saves it" with scenarios {
   with_tool(() => {
     printed = run_command("plan")
     expect printed.exit_code == 0 and printed.stdout.contains("12 stitches")
+    given = plan.parse(small)
+    expect printed.stdout
+      == drawing.draw(given, fitting.fit(given.verse, given.cloth, given.borders))
     expect run_command("", input: small) == printed
     expect run_command("plan -o chart.svg") == CommandResult {}
     expect read_file("chart.svg") == printed.stdout
@@ -49,4 +52,14 @@ test "the chart never overwrites the plan" with scenarios {
 
 test "whatever fails, the saved chart is the old one or the new one" with scenarios {
   with_tool(() => check_all_or_nothing("plan -o old.svg"))
+}
+
+test "a mistake in the command exits with 2, and a chart that can't be saved with 3"
+    with scenarios {
+  with_tool(() => {
+    mistaken = run_command(each("plan --colour", "plan plan", "plan -o"))
+    expect mistaken.exit_code == 2 and mistaken.stdout == ""
+    expect run_command("plan -o missing/chart.svg")
+      == refusal(3, "couldn't write the chart: \"missing/chart.svg\": no such file or folder")
+  })
 }

@@ -1,4 +1,4 @@
-import ./sketch { strip_of }
+import ./sketch { SmallStrip, letter_of, strip_of }
 
 const example = """
   # A comment.
@@ -90,4 +90,40 @@ test "a damaged plan is read or refused, without a panic" (position: u16, letter
   var letters = example.char_list()
   letters[Int(position) % letters.size] = letter
   _ = parse(letters.map(each_letter => "{each_letter}").join("")) catch _ { return }
+}
+
+type Stitches = u16 where it > 0
+
+test "any plan that's written out reads back the same" (
+  verse: (Stitches, Stitches),
+  cloth: (Stitches, Stitches),
+  bands: [(SmallStrip, u16, u16); 3],
+) {
+  var text =
+    "verse {verse.0} x {verse.1}\ncloth {cloth.0} x {cloth.1}\nthread a red\nthread b green\n"
+  var borders = List<Border>()
+  for index, (small, one_end, other_end) in bands {
+    strip = small.strip()
+    gap = Gap { least: min(one_end, other_end), most: max(one_end, other_end) }
+    text.add("gap {gap.least}-{gap.most}\nband Number {index}\n")
+    for row in strip.rows {
+      text.add("  {row.map(square => letter_of(square)).join("")}\n")
+    }
+
+    if strip.rows.all(row => row.all(square => square is none)) {
+      expect parse(text) fails Mistake {
+        message: "this band has no stitches. Indent its rows below it",
+        ..,
+      }
+
+      return
+    }
+
+    borders.push(Border { name: "Number {index}", strip, gap })
+  }
+
+  plan = parse(text)
+  expect plan.verse == Extent { across: verse.0, down: verse.1 }
+  expect plan.cloth == Extent { across: cloth.0, down: cloth.1 }
+  expect plan.borders == borders
 }
