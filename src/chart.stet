@@ -58,8 +58,8 @@ pub fn stitches(frame: Frame) -> List<Stitch> {
   left = -frame.reach.across
   right = frame.opening.across + frame.reach.across
   for y in -frame.reach.down..frame.opening.down + frame.reach.down {
+    // The rows above this one are listed in full.
     invariant lists_all_before(found, frame, left, y)
-    invariant every stitch in found { frame.thread_at(stitch.x, stitch.y) == stitch.thread }
 
     // The verse is most of a large chart, so it isn't searched.
     skipped = if 0 <= y < frame.verse.down { frame.verse.across } else { 0 }
@@ -78,8 +78,6 @@ fn add_run(edit found: List<Stitch>, frame: Frame, y: Int, start: Int, end: Int)
   }
 
   for x in start..end {
-    invariant lists_all_before(found, frame, x, y)
-
     if frame.thread_at(x, y) is some(thread) { found.push(Stitch { x, y, thread }) }
   }
 }

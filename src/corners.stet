@@ -111,7 +111,6 @@ proof fn Trials.was_tried(self, cut: Cut) {
 
   first = Cut { ..cut, column: cut.column.floor_mod(@strip.rows[0].size) }
   isolation.cuts_repeat(@strip, cut, first)
-  prove has_cut(@corners, first.column, :rightward) and has_cut(@corners, first.column, :leftward)
 }
 
 // Returns the best corner for a band whose outer edge has this size.

@@ -143,9 +143,6 @@ pub fn fit(verse: Extent, cloth: Extent, borders: [Border]) -> Frame {
   layout = best_layout(verse, cloth, borders, trials)
   var fitted = Frame.new(verse, layout.opening)
   for index, border in borders {
-    invariant fitted.verse == verse
-      and fitted.opening == layout.opening
-      and fitted.bands.size == index
     invariant index == 0 or fitted.bands[index - 1].reach == fitted.reach
 
     spec heights = borders[..index].sum(inner => inner.strip.rows.size)

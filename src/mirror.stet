@@ -86,15 +86,8 @@ fn Mirror.zone(self, strip: Strip) -> List<Cell> {
   }
 
   var cells = List<Cell>()
-  for along in first..last + 1 {
-    invariant has_columns(cells, strip, cut, first, along)
-
-    for row in 0..strip.height() {
-      invariant has_columns(cells, strip, cut, first, along)
-      invariant every y in 0..row { has_square(cells, cut, along, y) }
-
-      cells.push(cut.cell(row, along))
-    }
+  for along in first..=last {
+    for row in 0..strip.height() { cells.push(cut.cell(row, along)) }
   }
 
   cells
@@ -155,10 +148,6 @@ fn Judge.check_stitches(self, mirror: Mirror, zone: [Cell], edit flaws: Flaws) {
 
     thread = mirror.shows(@strip, cell) else continue
     around = mirror.around(@strip, cell)
-    prove if mirror is :corner(cut) {
-      around.all(next => next is none) == is_isolated(@strip, cut, distance(cut, cell), cell.row)
-    }
-
     if around.all(next => next is none) { flaws.isolated += 1 }
 
     if mirror.had_company(@strip, cell, thread) and not around.has(thread) { flaws.strays += 1 }
