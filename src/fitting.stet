@@ -94,6 +94,13 @@ pub fn fit(verse: Extent, cloth: Extent, borders: [Border]) -> Frame {
   spec all_bands = borders.sum(border => border.gap.least + border.strip.rows.size)
   claim fails == (2 * all_bands > min(cloth.across - verse.across, cloth.down - verse.down))
   claim if succeeds { result.verse == verse and result.size().fits_in(cloth) }
+
+  // The same without the code's helpers, in the terms that bound the chart's stitches.
+  claim if succeeds {
+    result.opening.across + 2 * result.reach.across <= cloth.across
+      and result.opening.down + 2 * result.reach.down <= cloth.down
+  }
+
   claim if succeeds {
     result.bands.size == borders.size and every index, band in result.bands {
       band.strip == borders[index].strip and corners.try_all(band.strip).avoids_isolated(band.cut)
