@@ -53,18 +53,30 @@ gaps, for all the bands together. The notes under the chart say what it chose an
 
 ## What's proved and what's tested
 
-Proved, for every frame that the program finishes:
+The chart is drawn from a list of stitches. These are proved of that list, for any plan as it was
+read, whenever the program finishes:
+- It has every stitch of every band, just once, and nothing else. Each band is its own strip, in the
+  plan's order, mirrored at the corners and at the middle of each side.
 - Opposite sides mirror each other, stitch for stitch.
 - No stitch is on the verse, and no square belongs to two bands.
-- Every column of a strip is tried as a corner, both ways. If any of those corners is counted as
-  having no isolated stitches, the band gets such a corner. The counting is only tested, against
-  stitched-out bands.
-- A frame is refused for lack of room exactly when it wouldn't fit with its narrowest gaps.
-- Every stitch that's listed for the chart is the frame's, and each thread's total is its number of
-  stitches in that list. That the list misses none is only tested.
+- The frame is no larger than the cloth, and no stitch is outside the frame.
+- Each gap is in the range that the plan allows, and the verse is at most half a stitch off center.
+- If any way to mirror a strip leaves no isolated stitch in the corner, its band gets such a corner.
+  Among corners that are alike in that, it gets one with no strays if there is one. This is about the
+  corner's square block, and not the middles of the sides.
+- The total that's handed to the key for each thread is its number of stitches in the list.
 
-Checked on every run: the frame is no larger than the cloth.
+Also proved: fitting always ends, and a frame is refused exactly when it wouldn't fit with its
+narrowest gaps. Otherwise the search always ends with a layout, and never panics itself. That leaves
+out the helpers that add up sizes and score mirrors, which `fit` lists, and running out of memory.
 
-Only tested: reading the plan, that a band shows its strip, finding the other flaws, that the search
-finds the best gaps (against trying them all, on small plans), and drawing the SVG. Tests read the
-finished SVG back, to check its mirroring, its verse and its totals.
+Only tested:
+- Reading the plan. Plans are written out and read back, and damaged ones are tried. All that's proved
+  is that the verse isn't empty, and that the bands only use the plan's threads.
+- That those helpers don't panic, and nor does drawing. Tests try them at the largest sizes.
+- The exact number of isolated and stray stitches, the flaws at the middles of the sides, and broken
+  motifs, kinks and bareness. These decide the penalties, and the notes tell some of them.
+- That the search finds the best gaps, against trying them all on small plans.
+- Writing the list and the totals as SVG. Tests read the finished chart back, with up to 45 threads.
+  They check each square, each symbol's color, name and total, the mirroring and the grid's numbers.
+- The exit codes, the size that a refusal names, and that a chart is saved whole or not at all.
