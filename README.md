@@ -73,7 +73,8 @@ out the helpers that add up sizes and score mirrors, which `fit` lists, and runn
 Only tested:
 - Reading the plan. Plans are written out and read back, and damaged ones are tried. All that's proved
   is that the verse isn't empty, and that the bands only use the plan's threads.
-- That those helpers don't panic, and nor does drawing. Tests try them at the largest sizes.
+- That those helpers don't panic, and nor does drawing. Tests try the largest verse, cloth and gaps,
+  100 bands, and a strip of 60 by 120.
 - The exact number of isolated and stray stitches, the flaws at the middles of the sides, and broken
   motifs, kinks and bareness. These decide the penalties, and the notes tell some of them.
 - That the search finds the best gaps, against trying them all on small plans.
