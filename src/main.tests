@@ -1,5 +1,8 @@
 // These tests run the real main on a simulated machine.
-import server/scenarios { CommandResult, check_all_or_nothing, read_file, run_command, write_file }
+import file_details
+import server/scenarios {
+  CommandResult, check_all_or_nothing, main_host, read_file, run_command, write_file,
+}
 
 const small = "verse 3 x 1\ncloth 5 x 3\nthread r red\ngap 0\nband\n r\n"
 
@@ -43,10 +46,30 @@ test "a plan that can't be used is refused" with scenarios {
   })
 }
 
-test "the chart never overwrites the plan" with scenarios {
+test "the chart never overwrites the plan, however it's given and by any name" with scenarios {
   with_tool(() => {
-    expect run_command("plan -o ./plan") == refusal(2, "the chart would overwrite the plan")
+    main_host().edit_disk(disk => {
+      with Fs, Disk, FileInfo, FileControl = edit disk {
+        file_details.make_symlink("plan", "link")
+        file_details.make_hard_link("plan", "twin")
+      }
+    })
+
+    names = ["plan", "./plan", "/here/plan", "link", "twin"]
+    out = each(names)
+    (operand, input) = each(names.map(name => (name, "")) + [("", small)])
+    expect run_command("{operand} -o {out}", input)
+      == refusal(2, "the chart would overwrite the plan")
     expect read_file("plan") == small
+  })
+}
+
+test "any other file is replaced, even one that's much like the plan" with scenarios {
+  with_tool(() => {
+    write_file("other", each("", "old", small.replace("red", "tan"), small + "\n"))
+    (operand, input) = each(("plan", ""), ("", small))
+    expect run_command("{operand} -o other", input) == CommandResult {}
+    expect read_file("other") == run_command("plan").stdout
   })
 }
 
