@@ -23,4 +23,4 @@
 - Repeats are counted along a band's outer edge, corners included.
 - The first 16 threads get drawn symbols, and the rest get numbers. Unused threads aren't in the key.
 - A band needs at least one stitch, and a thread can't be transparent.
-- The chart is saved whole or not at all, and never over the plan's file.
+- The chart is saved whole or not at all, and never over the plan's file or an exact copy of it, even if the plan came on standard input.

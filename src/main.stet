@@ -16,6 +16,15 @@ Options is cli.Cli { plan as "PLAN", out as "-o --out" }
 
 type Failure = no_room(Text) | bad_input(Text) | write_failed(Text)
 
+fn cannot_write(cause: io.Error) -> Failure { :write_failed("couldn't write the chart: {cause}") }
+
+// A plan that comes on standard input has no name, so its file is known by what it holds. A pipe or
+// a device isn't read, and nor is an empty file, which has no plan to lose.
+fn holds_plan(path: Path, plan_bytes: [u8]) -> Bool {
+  found = io.stat(path) else return false
+  found.kind is :file and 0 < found.size == plan_bytes.size and io.read(path) == plan_bytes
+}
+
 fn read_plan(options: Options) -> plan.Plan {
   if options.plan is some(input) and options.out is some(out) {
     is_same = io.is_same_file(input.path(), out.path()) catch e { fail Failure.bad_input("{e}") }
@@ -24,6 +33,11 @@ fn read_plan(options: Options) -> plan.Plan {
 
   bytes = io.reader_or_stdin(options.plan?.path()).read_all() catch e {
     fail Failure.bad_input("{e}")
+  }
+
+  if options.out is some(out) {
+    is_plan = holds_plan(out.path(), bytes) catch e { fail cannot_write(e) }
+    if is_plan { fail Failure.bad_input("the chart would overwrite the plan") }
   }
 
   text = bytes.utf8() else fail Failure.bad_input("the plan isn't UTF-8 text")
@@ -53,9 +67,7 @@ fn run(options: Options) {
   }
 
   svg = drawing.draw(given, frame)
-  io.save_or_print(options.out?.path(), add => add(svg)) catch e {
-    fail Failure.write_failed("couldn't write the chart: {e}")
-  }
+  io.save_or_print(options.out?.path(), add => add(svg)) catch e { fail cannot_write(e) }
 }
 
 fn report(exit_code: u8, message: Str) -> u8 {

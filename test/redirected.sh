@@ -15,3 +15,12 @@ fi
 
 [ "$status" = 2 ]
 [ "$(cat message)" = 'framefit: the chart would overwrite the plan' ]
+
+# Looking for the plan mustn't read from a pipe that the chart is to go down.
+"$PROGRAM" < plan > printed.svg
+"$PROGRAM" -o /dev/stdout < plan | cmp - printed.svg
+mkfifo pipe
+timeout 20 cat pipe > piped.svg &
+timeout 20 "$PROGRAM" -o pipe < plan
+wait
+cmp piped.svg printed.svg
