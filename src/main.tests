@@ -86,3 +86,15 @@ test "a mistake in the command exits with 2, and a chart that can't be saved wit
       == refusal(3, "couldn't write the chart: \"missing/chart.svg\": no such file or folder")
   })
 }
+
+test "a folder that can't be entered exits with 3, as the plan isn't at fault" with scenarios {
+  with_tool(() => {
+    write_file("locked/chart.svg", "old")
+    main_host().edit_disk(disk => {
+      with Fs, Disk, FileInfo, FileControl = edit disk { file_details.chmod("locked", 0) }
+    })
+
+    expect run_command("plan -o locked/chart.svg")
+      == refusal(3, "couldn't write the chart: \"locked/chart.svg\": access is denied")
+  })
+}
