@@ -87,6 +87,29 @@ test "a mistake in the command exits with 2, and a chart that can't be saved wit
   })
 }
 
+test "a path that's no good is blamed on the chart or on the plan, whichever it names"
+    with scenarios {
+  with_tool(() => {
+    write_file("locked/file", "old")
+    main_host().edit_disk(disk => {
+      with Fs, Disk, FileInfo, FileControl = edit disk {
+        file_details.chmod("locked", 0)
+        file_details.make_symlink("loop", "loop")
+      }
+    })
+
+    path = each("locked/file", "missing/file", "plan/file", "locked", "loop", "a".repeat(300))
+    (operand, input) = each(("plan", ""), ("", small))
+    unwritten = run_command("{operand} -o {path}", input)
+    expect unwritten.exit_code == 3
+    expect unwritten.stderr.contains("framefit: couldn't write the chart: \"{path}")
+
+    unread = run_command("{path} -o old.svg")
+    expect unread.exit_code == 2 and unread.stderr.starts_with("framefit: \"{path}")
+    expect read_file("old.svg") == "old"
+  })
+}
+
 test "a folder that can't be entered exits with 3, as the plan isn't at fault" with scenarios {
   with_tool(() => {
     write_file("locked/chart.svg", "old")
