@@ -18,19 +18,14 @@ type Failure = no_room(Text) | bad_input(Text) | write_failed(Text)
 
 fn cannot_write(cause: io.Error) -> Failure { :write_failed("couldn't write the chart: {cause}") }
 
-// A plan that comes on standard input has no name, so its file is known by what it holds. A pipe or
-// a device isn't read, and nor is an empty file, which has no plan to lose.
+// The plan's file is known by what it holds, since on standard input it has no name. A pipe or a
+// device isn't read, and nor is an empty file, which has no plan to lose.
 fn holds_plan(path: Path, plan_bytes: [u8]) -> Bool {
   found = io.stat(path) else return false
   found.kind is :file and 0 < found.size == plan_bytes.size and io.read(path) == plan_bytes
 }
 
 fn read_plan(options: Options) -> plan.Plan {
-  if options.plan is some(input) and options.out is some(out) {
-    is_same = io.is_same_file(input.path(), out.path()) catch e { fail Failure.bad_input("{e}") }
-    if is_same { fail Failure.bad_input("the chart would overwrite the plan") }
-  }
-
   bytes = io.reader_or_stdin(options.plan?.path()).read_all() catch e {
     fail Failure.bad_input("{e}")
   }
