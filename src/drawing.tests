@@ -216,3 +216,10 @@ test "the page gives the sizes, and each band's own notes below its name" {
   expect between(svg, ">Inner<", ">Outer<").contains("Top and bottom: 27 long")
   expect between(svg, ">Outer<", "</svg>").contains("Top and bottom: 33 long")
 }
+
+test "a gap of 2 leaves 2 bare squares on all four sides of the verse" {
+  svg = drawn("verse 20 x 14\ncloth 80 x 80\nthread r red\ngap 2\nband\n .r..\n rrr.\n .r..\n")
+  verse = between(svg, "<rect id='verse'", "/>")
+  expect (number(verse, "x") / 12, number(verse, "y") / 12) == (3 + 2, 3 + 2)
+  expect between(svg, "<text y='24'>", " stitches") == "30 × 24"
+}
