@@ -47,14 +47,21 @@ spec fn is_centered(verse: Extent, opening: Extent) -> Bool {
   0 <= opening.across - verse.across <= 1 and 0 <= opening.down - verse.down <= 1
 }
 
-// Whether `gap` allows the bare cloth between the band at `index` and whatever is inside it.
-spec fn keeps_gap(bands: [Band], index: Int, gap: Gap) -> Bool {
-  if not 0 <= index < bands.size { return false }
-  band = bands[index]
+// Whether `gap` allows the bare cloth between the band at `index` and whatever is inside it, on all
+// four sides. The first band's is measured from the verse itself, so a spare line counts.
+spec fn keeps_gap(fitted: Frame, index: Int, gap: Gap) -> Bool {
+  if not 0 <= index < fitted.bands.size { return false }
+  band = fitted.bands[index]
   across = band.reach.across - band.strip.rows.size
   down = band.reach.down - band.strip.rows.size
-  if index == 0 { return gap.allows(across, down) }
-  gap.allows(across - bands[index - 1].reach.across, down - bands[index - 1].reach.down)
+  if index == 0 {
+    right = fitted.opening.across + across - fitted.verse.across
+    below = fitted.opening.down + down - fitted.verse.down
+    return gap.allows(across, down) and gap.allows(right, below)
+  }
+
+  inner = fitted.bands[index - 1]
+  gap.allows(across - inner.reach.across, down - inner.reach.down)
 }
 
 // Whether the layout has an allowed gap for each of `borders`, and they add up to its reach.
@@ -113,7 +120,7 @@ pub fn fit(verse: Extent, cloth: Extent, borders: [Border]) -> Frame {
 
   claim if succeeds { is_centered(verse, result.opening) }
   claim if succeeds {
-    every index, border in borders { keeps_gap(result.bands, index, border.gap) }
+    every index, border in borders { keeps_gap(result, index, border.gap) }
   }
 
   // So a plan that fits gets a frame, as the search always ends with a layout.
@@ -156,7 +163,7 @@ pub fn fit(verse: Extent, cloth: Extent, borders: [Border]) -> Frame {
 
     invariant fitted.reach.across == heights + layout.gaps[..index].sum(inner => inner.across)
     invariant fitted.reach.down == heights + layout.gaps[..index].sum(inner => inner.down)
-    invariant every inner in 0..index { keeps_gap(fitted.bands, inner, borders[inner].gap) }
+    invariant every inner in 0..index { keeps_gap(fitted, inner, borders[inner].gap) }
 
     gap = layout.gaps[index]
     size = fitted.opening.with_border(frame.reach_beyond(fitted.reach, gap, border.strip))
