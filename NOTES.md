@@ -14,7 +14,7 @@
 
 ## Other rules
 - The frame hugs the verse. It doesn't grow to fill the cloth, and the chart shows only the frame.
-- The verse may be half a stitch off center, with a spare column to its right or row below it, if that suits the strips. The chart's notes say so.
+- The verse may be half a stitch off center, with a spare column to its right or row below it, if that suits the strips. That line counts toward the first gap, so a gap that's one number centers the verse exactly. The chart's notes say when there's a spare line.
 - Bands are never dropped or reordered to make a frame fit.
 - A corner is the square block where two sides meet. A free dot that the strip itself draws counts as isolated there too.
 - A motif is a group of touching stitches of one thread. It's broken if a mirror cuts it or joins it to its reflection.

@@ -60,7 +60,8 @@ read, whenever the program finishes:
 - Opposite sides mirror each other, stitch for stitch.
 - No stitch is on the verse, and no square belongs to two bands.
 - The frame is no larger than the cloth, and no stitch is outside the frame.
-- Each gap is in the range that the plan allows, and the verse is at most half a stitch off center.
+- Each gap is in the range that the plan allows, on all four sides. The verse is at most half a stitch
+  off center.
 - If any way to mirror a strip leaves no isolated stitch in the corner, its band gets such a corner.
   Among corners that are alike in that, it gets one with no strays if there is one. This is about the
   corner's square block, and not the middles of the sides.

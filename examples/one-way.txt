@@ -9,6 +9,7 @@ thread g #4a7449 Ivy green
 thread w #7a5535 Bark
 thread y #dcae45 Old gold
 
+gap 3-13
 band Greek key
   nnnnn.
   n...n.

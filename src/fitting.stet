@@ -18,7 +18,8 @@ pub data Border { name: Text, strip: Strip, gap: Gap }
 pub data ClothTooSmall { needed: Extent }
 
 // A side that mirrors on a stitch has an odd length, and one that mirrors between two has an even
-// length. To suit the strips, the opening may have a spare column or row beside the verse.
+// length. To suit the strips, the opening may have a spare column or row beside the verse, if the
+// first band's gap allows for it.
 const spare_penalty = 15
 
 // A gap should be narrow, and as wide at the sides as at the top. Around the verse, whose lines are
@@ -34,8 +35,11 @@ fn gap_penalty(gap: Extent, least: Size, is_around_verse: Bool) -> Int {
 const max_widening = 32
 const max_layouts = 5000
 
-// The gaps for the first few bands, and their penalty so far.
-data Layout { opening: Extent, reach: Extent, gaps: List<Extent>, penalty: Int }
+// The gaps for the first few bands, and their penalty so far. `spare` is the bare cloth that's
+// already at its right and bottom edges, which adds to the next band's gap there.
+data Layout { opening: Extent, reach: Extent, spare: Extent, gaps: List<Extent>, penalty: Int }
+
+const nothing = Extent { across: 0, down: 0 }
 
 fn Layout.size(self) -> Extent { @opening.with_border(@reach) }
 
@@ -70,13 +74,23 @@ spec fn Layout.lays_out(self, verse: Extent, borders: [Border]) -> Bool {
   is_centered(verse, @opening)
     and @gaps.size == borders.size
     and (every index, gap in @gaps { borders[index].gap.allows(gap.across, gap.down) })
+    and @counts_spare(verse, borders)
     and @reach.across == heights + @gaps.sum(gap => gap.across)
     and @reach.down == heights + @gaps.sum(gap => gap.down)
 }
 
-// Whether the layout is within `room`, with `margin` to spare on all four sides.
+// Whether the opening's spare lines are within the first gap's range, or are still to be counted.
+spec fn Layout.counts_spare(self, verse: Extent, borders: [Border]) -> Bool {
+  columns = @opening.across - verse.across
+  rows = @opening.down - verse.down
+  if @gaps.size == 0 { return @spare.across == columns and @spare.down == rows }
+  borders[0].gap.allows(@gaps[0].across + columns, @gaps[0].down + rows)
+}
+
+// Whether the layout is within `room`, with `margin` left on all four sides and no spare line.
 spec fn Layout.leaves(self, margin: Int, room: Extent) -> Bool {
-  @opening.across + 2 * (@reach.across + margin) <= room.across
+  @spare == nothing
+    and @opening.across + 2 * (@reach.across + margin) <= room.across
     and @opening.down + 2 * (@reach.down + margin) <= room.down
 }
 
@@ -206,7 +220,8 @@ fn best_layout(verse: Extent, cloth: Extent, borders: [Border], trials: [Trials]
 fn openings(verse: Extent) -> List<Layout> {
   [(0, 0), (1, 0), (0, 1), (1, 1)].map(((column, row)) => Layout {
     opening: Extent { across: verse.across + column, down: verse.down + row },
-    reach: Extent { across: 0, down: 0 },
+    reach: nothing,
+    spare: Extent { across: column, down: row },
     gaps: [],
     penalty: spare_penalty * (column + row),
   })
@@ -218,6 +233,7 @@ spec fn Layout.extends(self, inner: Layout, border: Border) -> Bool {
   @opening == inner.opening
     and @gaps == inner.gaps + [gap]
     and border.gap.allows(gap.across, gap.down)
+    and border.gap.allows(gap.across + inner.spare.across, gap.down + inner.spare.down)
     and @reach.across == inner.reach.across + gap.across + border.strip.rows.size
     and @reach.down == inner.reach.down + gap.down + border.strip.rows.size
 }
@@ -235,7 +251,7 @@ fn with_band(layouts: [Layout], border: Border, room: Extent) -> List<Layout> {
 
   var by_size = Map<Extent, Layout>()
   least = border.gap.least
-  most = min(border.gap.most, least + max_widening)
+  widest = least + max_widening
   for index, inner in layouts {
     invariant if index > 0 and layouts[0].leaves(least + border.strip.rows.size, room) {
       by_size.size > 0
@@ -243,10 +259,12 @@ fn with_band(layouts: [Layout], border: Border, room: Extent) -> List<Layout> {
 
     free_across = (room.across - inner.size().across).floor_div(2) - border.strip.height()
     free_down = (room.down - inner.size().down).floor_div(2) - border.strip.height()
-    for across in least..=min(most, free_across) {
-      invariant if across > least and free_down >= least { by_size.size > 0 }
+    most_across = min(min(border.gap.most - inner.spare.across, widest), free_across)
+    most_down = min(min(border.gap.most - inner.spare.down, widest), free_down)
+    for across in least..=most_across {
+      invariant if across > least and most_down >= least { by_size.size > 0 }
 
-      for down in least..=min(most, free_down) {
+      for down in least..=most_down {
         invariant if down > least { by_size.size > 0 }
 
         gap = Extent { across, down }
@@ -254,7 +272,13 @@ fn with_band(layouts: [Layout], border: Border, room: Extent) -> List<Layout> {
         reach = frame.reach_beyond(inner.reach, gap, border.strip)
         size = inner.opening.with_border(reach)
         if by_size.get(size) is some(known) and known.penalty <= penalty { continue }
-        by_size[size] = Layout { opening: inner.opening, reach, gaps: inner.gaps + [gap], penalty }
+        by_size[size] = Layout {
+          opening: inner.opening,
+          reach,
+          spare: nothing,
+          gaps: inner.gaps + [gap],
+          penalty,
+        }
       }
     }
   }

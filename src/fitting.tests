@@ -37,9 +37,11 @@ fn SmallBorder.border(self) -> Border {
   Border { name: "", strip: @small.strip(), gap: Gap { least: @least, most: @least + @stretch } }
 }
 
-// Returns the least penalty for the bands from `index` on, by trying every gap in turn.
+// Returns the least penalty for the bands from `index` on, by trying every gap in turn. `size`
+// includes the `spare` lines, which are part of the gap on their sides.
 fn slow_least(
   size: Extent,
+  spare: Extent,
   cloth: Extent,
   borders: [Border],
   trials: [Trials],
@@ -50,9 +52,10 @@ fn slow_least(
   var penalties = List<Int>()
   for across in border.gap.least..=border.gap.most {
     for down in border.gap.least..=border.gap.most {
+      if max(across + spare.across, down + spare.down) > border.gap.most { continue }
       height = border.strip.height()
       outer = extent(size.across + 2 * (across + height), size.down + 2 * (down + height))
-      rest = slow_least(outer, cloth, borders, trials, index + 1) else continue
+      rest = slow_least(outer, extent(0, 0), cloth, borders, trials, index + 1) else continue
       own = trials[index].penalty(trials[index].best(outer), outer)
       penalties.push(gap_penalty(extent(across, down), border.gap.least, index == 0) + own + rest)
     }
@@ -92,8 +95,14 @@ test "no other choice of gaps is better" (
   cloth = extent(tightest.across + slack.0 - 1, tightest.down + slack.1 - 1)
   least = [(0, 0), (0, 1), (1, 0), (1, 1)]
     .filter_map(((column, row)) => {
-      slow_least(extent(size.0 + column, size.1 + row), cloth, borders, trials, 0)
-        .map(penalty => penalty + spare_penalty * (column + row))
+      slow_least(
+        extent(size.0 + column, size.1 + row),
+        extent(column, row),
+        cloth,
+        borders,
+        trials,
+        0,
+      ).map(penalty => penalty + spare_penalty * (column + row))
     })
     .min()
 
@@ -152,8 +161,8 @@ test "seven bands with the usual gaps lose no layout to the search's limits" {
   var layouts = openings(given.verse)
   for border in given.borders { layouts = with_band(layouts, border, given.cloth) }
 
-  // Each way, the gaps can add up to any of 9 to 42, with or without a spare line.
-  expect layouts.size == (2 * 34).pow(2) and layouts.size <= max_layouts
+  // Each way, the gaps can add up to any of 9 to 42, or 9 to 41 with a spare line.
+  expect layouts.size == (34 + 33).pow(2) and layouts.size <= max_layouts
 }
 
 test "a gap is widened by up to 32 stitches" {
