@@ -4,6 +4,8 @@
 - **What is an isolated stitch?** We take it to be one that touches no other stitch of its band, not even diagonally. So the single yellow eye of a flower isn't isolated, but a free dot is. A stitch that a mirror cuts off from the rest of its own thread is a *stray*, and corners with strays are avoided next.
 - **How can a one-way strip, such as a vine, have opposite sides that mirror each other?** We turn every strip round at the middle of each side, so all four corners are alike. On a symmetric strip, a well-placed turn can't be seen.
 - **Is "the cloth available" the whole piece?** We take it to be the part that may be stitched, so the stitcher leaves out the margin for mounting.
+- **Is a heart on a vine of the same thread a motif?** We take it not to be, since the whole group runs on without end. Cutting it only costs kinks, which the notes don't tell, so on a one-color strip a cut heart can be called clean. The notes could count kinks, but even a plain line's corner is one.
+- **Should a row that looks like a slip be refused?** We ignore how far a row is indented, so a slope that's drawn with spaces in place of dots comes out as a bar. And if `#` is a thread, a row that starts with it and isn't indented is dropped as a comment. Neither gets a warning.
 
 ## Rules that must always hold
 1. The left side mirrors the right, and the top mirrors the bottom, stitch for stitch.
@@ -17,7 +19,7 @@
 - The verse may be half a stitch off center, with a spare column to its right or row below it, if that suits the strips. That line counts toward the first gap, so a gap that's one number centers the verse exactly. The chart's notes say when there's a spare line.
 - Bands are never dropped or reordered to make a frame fit.
 - A corner is the square block where two sides meet. A free dot that the strip itself draws counts as isolated there too.
-- A motif is a group of touching stitches of one thread. It's broken if a mirror cuts it or joins it to its reflection.
+- A motif is a group of touching stitches of one thread that doesn't run on into its own next repeat. It's broken if a mirror changes its shape, by cutting it or joining it to its reflection.
 - The middle of a side is judged as if its corners were far away. So on a very short side, the notes may tell of a seam or a flaw there that can't be seen.
 - A gap is widened by at most 32 stitches beyond its least, and the search keeps the best 5,000 layouts after each band. So with over seven bands, or very wide ranges, the gaps may not be the best possible.
 - Repeats are counted along a band's outer edge, corners included.

@@ -49,7 +49,9 @@ Each strip is mirrored on the diagonal at the corners, and again at the middle o
 column is tried as the corner, reading both ways. A corner with no isolated stitches always wins, and
 then one with no strays, which are stitches cut off from the rest of their thread. After that it
 weighs broken motifs, kinks in running lines, bare corners, seams at the middles, and wide or uneven
-gaps, for all the bands together. The notes under the chart say what it chose and what flaws are left.
+gaps, for all the bands together. The notes under the chart say what it chose, and count the seams,
+isolated and stray stitches and broken motifs that are left. They don't tell of kinks or bare corners,
+so look at a join even if it's called clean.
 
 ## What's proved and what's tested
 
@@ -74,11 +76,12 @@ out the helpers that add up sizes and score mirrors, which `fit` lists, and runn
 Only tested:
 - Reading the plan. Plans are written out and read back, and damaged ones are tried. All that's proved
   is that the verse isn't empty, and that the bands only use the plan's threads.
-- That those helpers don't panic, and nor does drawing. Tests try the largest verse, cloth and gaps,
-  100 bands, and a strip of 60 by 120.
+- That those helpers don't panic, and nor does drawing. Tests fit the largest verse, cloth and
+  gaps. They also draw the largest verse, 100 bands, and a strip of 60 by 120.
 - The exact number of isolated and stray stitches, the flaws at the middles of the sides, and broken
   motifs, kinks and bareness. These decide the penalties, and the notes tell some of them.
 - That the search finds the best gaps, against trying them all on small plans.
 - Writing the list and the totals as SVG. Tests read the finished chart back, with up to 45 threads.
   They check each square, each symbol's color, name and total, the mirroring and the grid's numbers.
-- The exit codes, the size that a refusal names, and that a chart is saved whole or not at all.
+- The exit codes, the size that a refusal names, and that a chart is saved whole or not at all, and
+  never over its plan.
