@@ -238,13 +238,15 @@ spec fn Layout.extends(self, inner: Layout, border: Border) -> Bool {
     and @reach.down == inner.reach.down + gap.down + border.strip.rows.size
 }
 
+// Whether this extends one of `layouts`, and stays within `room`.
+spec fn Layout.follows(self, layouts: [Layout], border: Border, room: Extent) -> Bool {
+  @leaves(0, room) and any inner in layouts { @extends(inner, border) }
+}
+
 // Tries every gap that keeps the band within `room`, and returns the best layout of each size. Its
 // penalty includes the gap's, but not yet the band's own.
 fn with_band(layouts: [Layout], border: Border, room: Extent) -> List<Layout> {
-  claim every layout in result {
-    layout.leaves(0, room) and any inner in layouts { layout.extends(inner, border) }
-  }
-
+  claim every layout in result { layout.follows(layouts, border, room) }
   claim if layouts.size > 0 and layouts[0].leaves(border.gap.least + border.strip.rows.size, room) {
     result.size > 0
   }
@@ -253,6 +255,7 @@ fn with_band(layouts: [Layout], border: Border, room: Extent) -> List<Layout> {
   least = border.gap.least
   widest = least + max_widening
   for index, inner in layouts {
+    invariant every _, layout in by_size { layout.follows(layouts, border, room) }
     invariant if index > 0 and layouts[0].leaves(least + border.strip.rows.size, room) {
       by_size.size > 0
     }
@@ -262,9 +265,11 @@ fn with_band(layouts: [Layout], border: Border, room: Extent) -> List<Layout> {
     most_across = min(min(border.gap.most - inner.spare.across, widest), free_across)
     most_down = min(min(border.gap.most - inner.spare.down, widest), free_down)
     for across in least..=most_across {
+      invariant every _, layout in by_size { layout.follows(layouts, border, room) }
       invariant if across > least and most_down >= least { by_size.size > 0 }
 
       for down in least..=most_down {
+        invariant every _, layout in by_size { layout.follows(layouts, border, room) }
         invariant if down > least { by_size.size > 0 }
 
         gap = Extent { across, down }
