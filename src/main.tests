@@ -121,3 +121,52 @@ test "a folder that can't be entered exits with 3, as the plan isn't at fault" w
       == refusal(3, "couldn't write the chart: \"locked/chart.svg\": access is denied")
   })
 }
+
+// Expects that `text` is refused with `message`, and that no chart is printed, saved or replaced.
+fn expect_refused(text: Str, message: Str) {
+  write_file("slipped", text)
+  expect run_command("", input: text) == refusal(2, message)
+  expect run_command("slipped -o chart.svg") == refusal(2, message)
+  expect run_command("slipped -o old.svg") == refusal(2, message)
+  expect read_file("chart.svg") is none and read_file("old.svg") == "old"
+}
+
+const roomy = "verse 20 x 14\ncloth 80 x 80\n"
+
+test "a row that starts with # and isn't indented is refused" with scenarios {
+  with_tool(() => {
+    advice = "if this is a row of the band, indent it. If it's a comment, put a space after the #"
+    expect_refused(
+      roomy + "thread # red\nband Diamonds\n  .#..\n#.#.\n  .#..\n",
+      "line 6: {advice}",
+    )
+    expect_refused(
+      roomy
+        + "thread # red\nthread x green\n"
+        + "band Diamonds\n  .#..\n  #x#.\n\n# the last row\n#x. \nband Rule\n  x\n",
+      "line 10: {advice}",
+    )
+  })
+}
+
+test "comments and spare white space don't change the chart" with scenarios {
+  with_tool(() => {
+    head = "verse 20 x 14\ncloth 38 x 32\nthread # red\nthread x green\n"
+    plain = head + "band Diamonds\n .#..\n #x#.\n .#..\ngap 1\nband Edge\n #.\n ##\n"
+    noisy = head
+      + "#####\nband Diamonds\n  .#..\n# the widest row\n  #x#.  \n \t\n  .#..\n"
+      + "#  #.#.\n#outer\ngap 1\n###\nband Edge\n\t#.\n\t##\n"
+    expect run_command("-o chart.svg", input: noisy) == CommandResult {}
+    expect read_file("chart.svg") == run_command("", input: plain).stdout
+    expect run_command("", input: noisy.replace("38 x 32", "37 x 32"))
+      == refusal(1, "the frame needs at least 38 × 32 stitches, but the cloth has 37 × 32")
+  })
+}
+
+test "a plan with no # thread keeps all of its comments" with scenarios {
+  with_tool(() => {
+    head = "verse 20 x 14\ncloth 30 x 24\nthread x red\nband Checks\n  xx..\n"
+    expect run_command("-o chart.svg", input: head + "#x.x.\n####\n#\n  ..xx\n") == CommandResult {}
+    expect read_file("chart.svg") == run_command("", input: head + "  ..xx\n").stdout
+  })
+}
