@@ -127,3 +127,102 @@ test "any plan that's written out reads back the same" (
   expect plan.cloth == Extent { across: cloth.0, down: cloth.1 }
   expect plan.borders == borders
 }
+
+// How a stitcher might type a row, and the line that they might put above it.
+data Typing { is_indented: Bool, ending: Ending, aside: Aside }
+
+table Ending | typed: Str {
+  bare       | ""
+  spaces     | "  "
+  tab        | "\t"
+  windows    | "\r"
+}
+
+table Aside | typed: Str {
+  nothing   | ""
+  empty     | "\n"
+  blank     | " \t\n"
+  remark    | "# #.#.\n"
+  word      | "#outer\n"
+}
+
+// Types the bands out, with no slip above line `first_careless`, and checks what's read back.
+fn expect_read_as_drawn(bands: [(SmallStrip, [Typing; 5])], first_careless: Int) {
+  var text = "verse 9 x 9\ncloth 99 x 99\nthread # red\nthread b green\n"
+  var strips = List<Strip>(), faulty_lines = List<Int>()
+  for (small, typings) in bands {
+    strip = small.strip()
+    strips.push(strip)
+    text.add("band\n")
+    band_line = text.count("\n")
+    for index, row in strip.rows {
+      typing = typings[index]
+      picture = row.map(square => letter_of(square)).join("").replace("a", "#")
+      typed = picture + typing.ending.typed
+      text.add(typing.aside.typed)
+      line = text.count("\n") + 1
+
+      // Unindented, "# " would be a comment and not a row.
+      is_careful = line < first_careless or typed.starts_with("# ")
+      indent = if is_careful or typing.is_indented { "  " } else { "" }
+      text.add("{indent}{typed}\n")
+      if indent.is_empty() { faulty_lines.push(line) }
+    }
+
+    if strip.rows.all(row => row.all(square => square is none)) { faulty_lines.push(band_line) }
+  }
+
+  plan = parse(text) catch mistake {
+    expect mistake.line is not none and mistake.line == faulty_lines.first()
+    return
+  }
+
+  expect faulty_lines.is_empty()
+  expect plan.borders.map(border => border.strip) == strips
+}
+
+test "every row that's drawn is in its strip, or else the first that slipped is named" (
+  bands: [(SmallStrip, [Typing; 5]); 2],
+) {
+  // The rows lie between lines 6 and 26, so the last of these plans has no slip.
+  for first_careless in 6..=27 { expect_read_as_drawn(bands, first_careless) }
+}
+
+// Every text of up to `count` of these pieces.
+fn texts_of(pieces: [Str], count: Int) -> List<Text> {
+  if count == 0 { return [""] }
+  [""] + texts_of(pieces, count - 1).flat_map(rest => pieces.map(first => first + rest))
+}
+
+test "a line that starts with # changes nothing, unless it could be a row of its band" {
+  letter = each("#", "o")
+  lines = [
+    "verse 9 x 9",
+    "thread {letter} red",
+    "thread ♥ pink",
+    "band",  // A line is in a band if it follows this one, or one of the next four.
+    "",
+    "# A comment.",
+    "  {letter}♥",
+    "  .♥",
+    "thread q tan",
+    "cloth 99 x 99",
+    "band",  // So is one that follows this one, or the last.
+    "  q",
+  ]
+  plain = parse(lines.join("\n"))
+  above = each(0..=lines.size)
+  is_in_band = 4 <= above <= 8 or above >= 11
+  squares = if above >= 9 { "{letter}♥q." } else { "{letter}♥." }
+
+  for rest in texts_of(["#", ".", "♥", "q", " ", "\t", "\u{a0}"], 3) {
+    line = "#{rest}"
+    text = "{lines[..above].join("\n")}\n{line}\n{lines[above..].join("\n")}"
+    drawn = line.replace("\u{a0}", " ").trim_end().char_list()
+    if is_in_band and not line.starts_with("# ") and drawn.all(it => squares.contains("{it}")) {
+      expect parse(text) fails Mistake { line: above + 1, .. }
+    } else {
+      expect parse(text) == plain
+    }
+  }
+}
