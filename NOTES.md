@@ -5,7 +5,8 @@
 - **How can a one-way strip, such as a vine, have opposite sides that mirror each other?** We turn every strip round at the middle of each side, so all four corners are alike. On a symmetric strip, a well-placed turn can't be seen.
 - **Is "the cloth available" the whole piece?** We take it to be the part that may be stitched, so the stitcher leaves out the margin for mounting.
 - **Is a heart on a vine of the same thread a motif?** We take it not to be, since the whole group runs on without end. Cutting it only costs kinks, which the notes don't tell, so on a one-color strip a cut heart can be called clean. The notes could count kinks, but even a plain line's corner is one.
-- **Should a row that looks like a slip be refused?** We ignore how far a row is indented, so a slope that's drawn with spaces in place of dots comes out as a bar. And if `#` is a thread, a row that starts with it and isn't indented is dropped as a comment. Neither gets a warning.
+- **Should a row that looks like a slip be refused?** We ignore how far a row is indented, so a slope that's drawn with spaces in place of dots comes out as a bar, with no warning.
+- **Is a lone `#` with a space after it a comment, even in a band where `#` is a thread?** We take it to be, by rule 6, though it could be a row of one stitch that lost its indentation and has a space at its end. A lone `#` with no space after it is refused there.
 
 ## Rules that must always hold
 1. The left side mirrors the right, and the top mirrors the bottom, stitch for stitch.
@@ -13,6 +14,7 @@
 3. The frame stays on the cloth, and is only refused if it really can't fit.
 4. If a strip has a corner with no isolated stitches, I get such a corner.
 5. The total for each thread is the number of its symbols on the chart.
+6. A line that starts with `#` and a space is always a comment.
 
 ## Other rules
 - The frame hugs the verse. It doesn't grow to fill the cloth, and the chart shows only the frame.

@@ -43,6 +43,14 @@ band Rule
 | `gap N` or `gap N-M` | The bare cloth allowed inside the next band. It's 3-12 around the verse and 1-5 between bands, unless you say. More leeway gives better joins. |
 | `# …` | A comment, if it isn't indented. |
 
+A slip in a band's rows is a mistake in the plan, and the first mistake from the top is told with its
+line's number:
+- **A line that starts with `#` is refused if it could be a row.** That's when it's in a band, and has
+  only dots and threads that are given above it, apart from white space at its end. Its width doesn't
+  matter. A band runs to the next setting or the plan's end, past blank lines and comments. Indent the
+  line if it's a row, or put a space after the `#` if it's a comment. Any other line that starts with
+  `#` is a comment, and one that starts with `#` and a space always is.
+
 ## How it chooses
 
 Each strip is mirrored on the diagonal at the corners, and again at the middle of each side. Every

@@ -60,12 +60,39 @@ pub fn parse(text: Str) -> Plan {
   var reader = Reader {}
   for index, line in text.trim_prefix("\u{feff}").lines() {
     reader.line = index + 1
-    if line.is_blank() or line.starts_with("#") { continue }
-    if line[0].is_space() { reader.read_row(line.trim()) } else { reader.read_setting(line.trim()) }
+    reader.read_line(line)
   }
 
   reader.finish()
 }
+
+fn Reader.read_line(edit self, line: Str) {
+  // There's always a way to write a comment, whatever the threads are.
+  claim if line.starts_with("# ") { succeeds and identical(self, old self) }
+
+  if line.is_blank() or line.starts_with("# ") { return }
+  if line.starts_with("#") {
+    if @band is none or not @looks_like_row(line) { return }
+    fail @mistake(
+      "if this is a row of the band, indent it. If it's a comment, put a space after the #"
+    )
+  }
+
+  if line[0].is_space() { @read_row(line.trim()) } else { @read_setting(line.trim()) }
+}
+
+// Whether the line has only dots and threads, apart from any kind of white space at its end.
+fn Reader.looks_like_row(self, line: Str) -> Bool {
+  var at = 0
+  for letter in line.chars {
+    if letter != '.' and not @has_thread(letter) { break }
+    at += letter.utf8_size()
+  }
+
+  line[at..].is_blank()
+}
+
+fn Reader.has_thread(self, letter: Char) -> Bool { @threads.any(thread => thread.letter == letter) }
 
 fn Reader.mistake(self, message: Str) -> Mistake { Mistake { line: @line, message } }
 
@@ -130,9 +157,7 @@ fn Reader.read_thread(edit self, text: Str) {
     fail @mistake("a dot is an empty square, so it can't be a thread")
   }
 
-  if @threads.any(thread => thread.letter == letter) {
-    fail @mistake("thread {letter} is given twice")
-  }
+  if @has_thread(letter) { fail @mistake("thread {letter} is given twice") }
 
   color = colors.parse(color_word)
     else fail @mistake("expected a color such as #b3263e or crimson after \"thread {letter}\"")
