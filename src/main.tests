@@ -170,3 +170,13 @@ test "a plan with no # thread keeps all of its comments" with scenarios {
     expect read_file("chart.svg") == run_command("", input: head + "  ..xx\n").stdout
   })
 }
+
+test "a row that's indented unlike the first of its band is refused" with scenarios {
+  with_tool(() => {
+    advice = "indent this row exactly as the first row of its band. An empty square is a dot"
+    head = roomy + "thread x red\n"
+    expect_refused(head + "band Slope\n  x\n   x\n    x\n", "line 6: {advice}")
+    expect_refused(head + "band Steps\n x..\n .x.\n\t..x\n ..q\n", "line 7: {advice}")
+    expect_refused(head + "band Slope\n  x..\n   x.\n    x\n", "line 6: {advice}")
+  })
+}
