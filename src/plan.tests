@@ -129,7 +129,16 @@ test "any plan that's written out reads back the same" (
 }
 
 // How a stitcher might type a row, and the line that they might put above it.
-data Typing { is_indented: Bool, ending: Ending, aside: Aside }
+data Typing { indent: Indent, ending: Ending, aside: Aside }
+
+table Indent | typed: Str {
+  forgotten  | ""
+  one_space  | " "
+  two_spaces | "  "
+  tab        | "\t"
+  space_tab  | " \t"
+  tab_space  | "\t "
+}
 
 table Ending | typed: Str {
   bare       | ""
@@ -155,6 +164,7 @@ fn expect_read_as_drawn(bands: [(SmallStrip, [Typing; 5])], first_careless: Int)
     strips.push(strip)
     text.add("band\n")
     band_line = text.count("\n")
+    first_indent = if typings[0].indent is :forgotten { "    " } else { typings[0].indent.typed }
     for index, row in strip.rows {
       typing = typings[index]
       picture = row.map(square => letter_of(square)).join("").replace("a", "#")
@@ -164,9 +174,9 @@ fn expect_read_as_drawn(bands: [(SmallStrip, [Typing; 5])], first_careless: Int)
 
       // Unindented, "# " would be a comment and not a row.
       is_careful = line < first_careless or typed.starts_with("# ")
-      indent = if is_careful or typing.is_indented { "  " } else { "" }
+      indent = if is_careful { first_indent } else { typing.indent.typed }
       text.add("{indent}{typed}\n")
-      if indent.is_empty() { faulty_lines.push(line) }
+      if indent != first_indent { faulty_lines.push(line) }
     }
 
     if strip.rows.all(row => row.all(square => square is none)) { faulty_lines.push(band_line) }
@@ -181,7 +191,7 @@ fn expect_read_as_drawn(bands: [(SmallStrip, [Typing; 5])], first_careless: Int)
   expect plan.borders.map(border => border.strip) == strips
 }
 
-test "every row that's drawn is in its strip, or else the first that slipped is named" (
+test "every row is in its strip, lined up as drawn, or else the first that slipped is named" (
   bands: [(SmallStrip, [Typing; 5]); 2],
 ) {
   // The rows lie between lines 6 and 26, so the last of these plans has no slip.
@@ -225,4 +235,11 @@ test "a line that starts with # changes nothing, unless it could be a row of its
       expect parse(text) == plain
     }
   }
+}
+
+test "wrong indentation is told before the row's other faults, and after those above it" {
+  indent = each(" ", "   ", "\t", "\t\t")
+  expect_mistake("band\n  r.\n{indent}{each("r", "r..", "q.", "q")}", 4, "indent this row exactly")
+  expect_mistake("band\n  q.\n{indent}r.", 3, "\"q\" isn't")
+  expect_mistake("band\n  r.\n  r\n{indent}r.", 4, "this row is 1 wide")
 }
