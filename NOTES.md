@@ -5,7 +5,6 @@
 - **How can a one-way strip, such as a vine, have opposite sides that mirror each other?** We turn every strip round at the middle of each side, so all four corners are alike. On a symmetric strip, a well-placed turn can't be seen.
 - **Is "the cloth available" the whole piece?** We take it to be the part that may be stitched, so the stitcher leaves out the margin for mounting.
 - **Is a heart on a vine of the same thread a motif?** We take it not to be, since the whole group runs on without end. Cutting it only costs kinks, which the notes don't tell, so on a one-color strip a cut heart can be called clean. The notes could count kinks, but even a plain line's corner is one.
-- **Should a row that looks like a slip be refused?** We ignore how far a row is indented, so a slope that's drawn with spaces in place of dots comes out as a bar, with no warning.
 - **Is a lone `#` with a space after it a comment, even in a band where `#` is a thread?** We take it to be, by rule 6, though it could be a row of one stitch that lost its indentation and has a space at its end. A lone `#` with no space after it is refused there.
 
 ## Rules that must always hold
@@ -15,6 +14,7 @@
 4. If a strip has a corner with no isolated stitches, I get such a corner.
 5. The total for each thread is the number of its symbols on the chart.
 6. A line that starts with `#` and a space is always a comment.
+7. If I get a chart, every row that I drew in a band is in its strip, lined up as I drew it.
 
 ## Other rules
 - The frame hugs the verse. It doesn't grow to fill the cloth, and the chart shows only the frame.
@@ -26,5 +26,6 @@
 - A gap is widened by at most 32 stitches beyond its least, and the search keeps the best 5,000 layouts after each band. So with over seven bands, or very wide ranges, the gaps may not be the best possible.
 - Repeats are counted along a band's outer edge, corners included.
 - The first 16 threads get drawn symbols, and the rest get numbers. Unused threads aren't in the key.
+- If a row is wrongly indented, that's told, and not its width or an unknown character in it.
 - A band needs at least one stitch, and a thread can't be transparent.
 - The chart is saved whole or not at all, and never over the plan's file or an exact copy of it, even if the plan came on standard input.

@@ -50,6 +50,9 @@ line's number:
   matter. A band runs to the next setting or the plan's end, past blank lines and comments. Indent the
   line if it's a row, or put a space after the `#` if it's a comment. Any other line that starts with
   `#` is a comment, and one that starts with `#` and a space always is.
+- **Each row must be indented exactly as its band's first row is,** so a tab never equals spaces. Draw
+  an empty square with a dot, and not a space. Different bands may be indented differently. White space
+  at the end of a row is ignored, and so is a line that has nothing else.
 
 ## How it chooses
 

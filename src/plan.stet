@@ -23,7 +23,13 @@ const default_verse_gap = Gap { least: 3, most: 12 }
 const default_band_gap = Gap { least: 1, most: 5 }
 
 // A band whose rows are still being read. `line` is where it began.
-type OpenBand { line: Int, name: Text, gap: Gap, rows: List<List<ThreadId?>> = [] }
+type OpenBand {
+  line: Int,
+  name: Text,
+  gap: Gap,
+  indent: Text? = none,  // the white space before each of its rows, once it has one
+  rows: List<List<ThreadId?>> = [],
+}
 
 type Reader {
   line: Int = 0,
@@ -78,7 +84,7 @@ fn Reader.read_line(edit self, line: Str) {
     )
   }
 
-  if line[0].is_space() { @read_row(line.trim()) } else { @read_setting(line.trim()) }
+  if line[0].is_space() { @read_row(line) } else { @read_setting(line.trim()) }
 }
 
 // Whether the line has only dots and threads, apart from any kind of white space at its end.
@@ -172,18 +178,24 @@ fn Reader.open_band(edit self, name: Str) {
   @band = OpenBand { line: @line, name, gap }
 }
 
-fn Reader.read_row(edit self, text: Str) {
+fn Reader.read_row(edit self, line: Str) {
   if @band is none {
     fail @mistake("an indented line is a row, and has to follow a band line")
   }
 
-  row = text.char_list().map(letter => @thread_of(letter))
+  indent = line[..line.size - line.trim_start().size]
+  if @band?.indent is some(first) and first != indent {
+    fail @mistake("indent this row exactly as the first row of its band. An empty square is a dot")
+  }
+
+  row = line.trim().char_list().map(letter => @thread_of(letter))
   edit band = @band else panic("a band is open")
   if band.rows.first() is some(first) and first.size != row.size {
     message = "this row is {row.size} wide, but the first row of its band is {first.size}"
     fail Mistake { line: @line, message }
   }
 
+  band.indent = indent
   band.rows.push(row)
 }
 
