@@ -1,10 +1,6 @@
 # Notes
 
 ## Open questions about the spec
-- **What is an isolated stitch?** We take it to be one that touches no other stitch of its band, not even diagonally. So the single yellow eye of a flower isn't isolated, but a free dot is. A stitch that a mirror cuts off from the rest of its own thread is a *stray*, and corners with strays are avoided next.
-- **How can a one-way strip, such as a vine, have opposite sides that mirror each other?** We turn every strip round at the middle of each side, so all four corners are alike. On a symmetric strip, a well-placed turn can't be seen.
-- **Is "the cloth available" the whole piece?** We take it to be the part that may be stitched, so the stitcher leaves out the margin for mounting.
-- **Is a heart on a vine of the same thread a motif?** We take it not to be, since the whole group runs on without end. Cutting it only costs kinks, which the notes don't tell, so on a one-color strip a cut heart can be called clean. The notes could count kinks, but even a plain line's corner is one.
 - **Is a lone `#` with a space after it a comment, even in a band where `#` is a thread?** We take it to be, by rule 6, though it could be a row of one stitch that lost its indentation and has a space at its end. A lone `#` with no space after it is refused there.
 
 ## Rules that must always hold
@@ -17,6 +13,10 @@
 7. If I get a chart, every row that I drew in a band is in its strip, lined up as I drew it.
 
 ## Other rules
+- An isolated stitch touches no other stitch of its band, not even diagonally. So the single yellow eye of a flower isn't isolated, but a free dot is.
+- Every strip turns round at the middle of each side, so all four corners are alike, even for a one-way strip such as a vine. On a symmetric strip, a well-placed turn can't be seen.
+- The cloth is the part that may be stitched, so the stitcher leaves out the margin for mounting.
+- A heart that's joined to a vine of the same thread isn't a motif, and the chart's notes don't tell of kinks or bare corners. So on a one-color strip, a cut heart can be called clean.
 - The frame hugs the verse. It doesn't grow to fill the cloth, and the chart shows only the frame.
 - The verse may be half a stitch off center, with a spare column to its right or row below it, if that suits the strips. That line counts toward the first gap, so a gap that's one number centers the verse exactly. The chart's notes say when there's a spare line.
 - Bands are never dropped or reordered to make a frame fit.
@@ -28,4 +28,4 @@
 - The first 16 threads get drawn symbols, and the rest get numbers. Unused threads aren't in the key.
 - If a row is wrongly indented, that's told, and not its width or an unknown character in it.
 - A band needs at least one stitch, and a thread can't be transparent.
-- The chart is saved whole or not at all, and never over the plan's file or an exact copy of it, even if the plan came on standard input.
+- The chart is saved whole or not at all, and `-o` never replaces a file that holds exactly the plan that was read, even if the plan came on standard input.

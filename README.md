@@ -11,6 +11,10 @@ the gaps and repeat counts, and draws an SVG symbol chart with thread totals.
 It exits with 1 if the frame can't fit, and says how much cloth it needs. It exits with 2 for a
 mistake in the plan or the command, and with 3 if the chart can't be written.
 
+`-o` refuses to save the chart over the plan. But the program can't protect the plan's file from
+`> plan`, which empties it before the program starts, or when a changed copy is piped in, as in
+`sed … plan | tmp/main -o plan`.
+
 ## The plan
 
 ```
@@ -95,4 +99,4 @@ Only tested:
 - Writing the list and the totals as SVG. Tests read the finished chart back, with up to 45 threads.
   They check each square, each symbol's color, name and total, the mirroring and the grid's numbers.
 - The exit codes, the size that a refusal names, and that a chart is saved whole or not at all, and
-  never over its plan.
+  never by `-o` over the plan that was read.
