@@ -2,6 +2,7 @@
 
 ## Open questions about the spec
 - **Is a lone `#` with a space after it a comment, even in a band where `#` is a thread?** We take it to be, by rule 6, though it could be a row of one stitch that lost its indentation and has a space at its end. A lone `#` with no space after it is refused there.
+- **Should an unindented row with a second slip be refused too?** One that starts with `#` is still a comment if it has an unknown character, as `#.q.` may, or comes after a setting that ended its band. Such a row is left out with no warning, since it can't be told from a comment like `#outer`.
 
 ## Rules that must always hold
 1. The left side mirrors the right, and the top mirrors the bottom, stitch for stitch.

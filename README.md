@@ -89,8 +89,10 @@ narrowest gaps. Otherwise the search always ends with a layout, and never panics
 out the helpers that add up sizes and score mirrors, which `fit` lists, and running out of memory.
 
 Only tested:
-- Reading the plan. Plans are written out and read back, and damaged ones are tried. All that's proved
-  is that the verse isn't empty, and that the bands only use the plan's threads.
+- Reading the plan. Plans are written out and read back, and damaged ones are tried. So are rows with
+  mixed or missing indentation, which must come back as drawn or be refused at the first slip. All
+  that's proved is that the verse isn't empty, that the bands only use the plan's threads, and that
+  reading a line that starts with `#` and a space never fails and changes nothing.
 - That those helpers don't panic, and nor does drawing. Tests fit the largest verse, cloth and
   gaps. They also draw the largest verse, 100 bands, and a strip of 60 by 120.
 - The exact number of isolated and stray stitches, the flaws at the middles of the sides, and broken
