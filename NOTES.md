@@ -1,8 +1,7 @@
 # Notes
 
 ## Open questions about the spec
-- **Is a lone `#` with a space after it a comment, even in a band where `#` is a thread?** We take it to be, by rule 6, though it could be a row of one stitch that lost its indentation and has a space at its end. A lone `#` with no space after it is refused there.
-- **Should an unindented row with a second slip be refused too?** One that starts with `#` is still a comment if it has an unknown character, as `#.q.` may, or comes after a setting that ended its band. Such a row is left out with no warning, since it can't be told from a comment like `#outer`.
+None.
 
 ## Rules that must always hold
 1. The left side mirrors the right, and the top mirrors the bottom, stitch for stitch.
@@ -12,6 +11,8 @@
 5. The total for each thread is the number of its symbols on the chart.
 6. A line that starts with `#` and a space is always a comment.
 7. If I get a chart, every row that I drew in a band is in its strip, lined up as I drew it.
+8. Every stitch of the frame is owned by exactly one page, in its right place and thread, so the pages' counts add up to the key's totals.
+9. Saving pages never changes or removes a file that I already have, and I get the whole set or none of it.
 
 ## Other rules
 - An isolated stitch touches no other stitch of its band, not even diagonally. So the single yellow eye of a flower isn't isolated, but a free dot is.
@@ -27,6 +28,13 @@
 - A gap is widened by at most 32 stitches beyond its least, and the search keeps the best 5,000 layouts after each band. So with over seven bands, or very wide ranges, the gaps may not be the best possible.
 - Repeats are counted along a band's outer edge, corners included.
 - The first 16 threads get drawn symbols, and the rest get numbers. Unused threads aren't in the key.
+- A lone `#` and a space is a comment, even in a band where `#` is a thread. A lone `#` with no space is refused there.
+- An unindented row that starts with `#` is a comment if it has an unknown character, or follows a setting that ended its band.
 - If a row is wrongly indented, that's told, and not its width or an unknown character in it.
 - A band needs at least one stitch, and a thread can't be transparent.
 - The chart is saved whole or not at all, and `-o` never replaces a file that holds exactly the plan that was read, even if the plan came on standard input.
+- A page that owns no stitch is left out, even if its gray columns or rows would have some. It doesn't count toward the 999, and the pages beside it show no number at that edge.
+- A frame with no stitch at all gets just a cover, and its list is "0 pages:".
+- The size of a square depends only on the page size, so a small frame isn't enlarged to fill its sheet.
+- A grid line, a center line or a side of the verse is on a page if it crosses or borders any square that the page shows, gray or not.
+- A hidden file is enough to make FOLDER not empty.

@@ -58,6 +58,9 @@ line's number:
   an empty square with a dot, and not a space. Different bands may be indented differently. White space
   at the end of a row is ignored, and so is a line that has nothing else.
 
+That check has a limit. An unindented row that starts with `#` is taken for a comment if it also has an
+unknown character, as `#.q.` may, or follows a setting. It's then left out with no warning.
+
 ## How it chooses
 
 Each strip is mirrored on the diagonal at the corners, and again at the middle of each side. Every
