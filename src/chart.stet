@@ -1,5 +1,5 @@
 // Lists the stitches of a frame, and counts them by thread.
-import ./frame { Frame }
+import ./frame { Area, Frame }
 import ./strip { ThreadId }
 
 // `x` and `y` are counted as the frame counts them, from the verse's top left square.
@@ -14,14 +14,29 @@ pub spec fn in_order(listed: [Stitch]) -> Bool {
   }
 }
 
-// Whether `listed` is just the frame's stitches that come before this square, in order.
-spec fn lists_all_before(listed: [Stitch], frame: Frame, end_x: Int, end_y: Int) -> Bool {
+pub spec fn Stitch.is_in(self, frame: Frame, area: Area) -> Bool {
+  area.left <= @x + frame.reach.across < area.right
+    and area.top <= @y + frame.reach.down < area.bottom
+}
+
+// Whether `listed` is just the frame's stitches in `area` that come before this square, in order.
+spec fn lists_all_before(
+  listed: [Stitch],
+  frame: Frame,
+  area: Area,
+  end_x: Int,
+  end_y: Int,
+) -> Bool {
   in_order(listed)
     and (every stitch in listed {
-      stitch.is_before(end_x, end_y) and frame.has_stitch(stitch.x, stitch.y, stitch.thread)
+      stitch.is_before(end_x, end_y)
+        and stitch.is_in(frame, area)
+        and frame.has_stitch(stitch.x, stitch.y, stitch.thread)
     })
     and every stitch: Stitch {
-      if stitch.is_before(end_x, end_y) and frame.has_stitch(stitch.x, stitch.y, stitch.thread) {
+      if stitch.is_before(end_x, end_y)
+          and stitch.is_in(frame, area)
+          and frame.has_stitch(stitch.x, stitch.y, stitch.thread) {
         listed.has(stitch)
       }
     }
@@ -54,25 +69,40 @@ pub fn stitches(frame: Frame) -> List<Stitch> {
       and 0 <= stitch.y + frame.reach.down < frame.opening.down + 2 * frame.reach.down
   }
 
+  stitches_in(frame, frame.area())
+}
+
+// Returns the stitches in one part of the chart, row by row.
+pub fn stitches_in(frame: Frame, area: Area) -> List<Stitch> {
+  claim every stitch in result { frame.thread_at(stitch.x, stitch.y) == stitch.thread }
+  claim every stitch: Stitch {
+    result.has(stitch)
+      == (stitch.is_in(frame, area) and frame.has_stitch(stitch.x, stitch.y, stitch.thread))
+  }
+
+  claim in_order(result)
+
   var found = List<Stitch>()
-  left = -frame.reach.across
-  right = frame.opening.across + frame.reach.across
-  for y in -frame.reach.down..frame.opening.down + frame.reach.down {
+  left = area.left - frame.reach.across
+  right = area.right - frame.reach.across
+  for y in area.top - frame.reach.down..area.bottom - frame.reach.down {
     // The rows above this one are listed in full.
-    invariant lists_all_before(found, frame, left, y)
+    invariant lists_all_before(found, frame, area, left, y)
 
     // The verse is most of a large chart, so it isn't searched.
     skipped = if 0 <= y < frame.verse.down { frame.verse.across } else { 0 }
-    add_run(edit found, frame, y, left, 0)
-    add_run(edit found, frame, y, skipped, right)
+    add_run(edit found, frame, area, y, left, 0.clamp(left, right))
+    add_run(edit found, frame, area, y, skipped.clamp(left, right), right)
   }
 
   found
 }
 
-fn add_run(edit found: List<Stitch>, frame: Frame, y: Int, start: Int, end: Int) {
-  proved require start <= end and lists_all_before(found, frame, start, y)
-  claim lists_all_before(found, frame, end, y)
+fn add_run(edit found: List<Stitch>, frame: Frame, area: Area, y: Int, start: Int, end: Int) {
+  proved require area.left <= start + frame.reach.across <= end + frame.reach.across <= area.right
+  proved require area.top <= y + frame.reach.down < area.bottom
+  proved require lists_all_before(found, frame, area, start, y)
+  claim lists_all_before(found, frame, area, end, y)
   claim if every stitch in old found { frame.thread_at(stitch.x, stitch.y) == stitch.thread } {
     every stitch in found { frame.thread_at(stitch.x, stitch.y) == stitch.thread }
   }

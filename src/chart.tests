@@ -27,3 +27,17 @@ test "every stitch of the frame is listed once" (smalls: [SmallStrip; 2], spare:
 
   expect stitches(frame) == expected
 }
+
+type Line = Int where 0 <= it <= 12
+
+test "a part of the chart has just its own stitches, wherever it meets the verse" (
+  columns: [Line; 2],
+  rows: [Line; 2],
+) {
+  var frame = Frame.new(Extent { across: 5, down: 5 }, Extent { across: 6, down: 5 })
+  frame.add(strip_of("ab. bba a.b"), start, Extent { across: 0, down: 0 })
+  (left, right) = (min(columns[0], columns[1]), max(columns[0], columns[1]))
+  (top, bottom) = (min(rows[0], rows[1]), max(rows[0], rows[1]))
+  expect stitches_in(frame, Area { left, top, right, bottom }) == stitches(frame)
+    .filter(stitch => left <= stitch.x + 3 < right and top <= stitch.y + 3 < bottom)
+}

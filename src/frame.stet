@@ -17,6 +17,10 @@ pub fn Extent.with_border(self, border: Extent) -> Extent {
   Extent { across: @across + 2 * border.across, down: @down + 2 * border.down }
 }
 
+// A block of the chart's squares, given by the grid lines around it. Unlike the frame's squares,
+// these count from 0 at the chart's top left corner, as the numbers on its grid do.
+pub data Area { left: Int, top: Int, right: Int, bottom: Int } where left <= right and top <= bottom
+
 // `reach` is the distance from the frame's opening to this band's outer edge.
 pub data Band { strip: Strip, cut: Cut, reach: Extent }
 
@@ -79,6 +83,11 @@ pub fn Frame.add(edit self, strip: Strip, cut: Cut, gap: Extent) {
 }
 
 pub fn Frame.size(self) -> Extent { @opening.with_border(@reach) }
+
+pub fn Frame.area(self) -> Area {
+  size = @size()
+  Area { left: 0, top: 0, right: size.across, bottom: size.down }
+}
 
 // Returns the bare cloth between the band at `index` and the band, or the opening, inside it.
 pub fn Frame.gap(self, index: Size) -> Extent {
