@@ -1,6 +1,8 @@
 // Helpers that let tests write strips and frames as small pictures.
-import ./frame { Frame }
-import ./strip { Strip, ThreadId }
+import ./fitting
+import ./frame { Extent, Frame }
+import ./plan { Plan }
+import ./strip { Cut, Strip, ThreadId }
 
 // Makes a strip from rows with spaces between them. "." is empty, "a" is thread 0, and so on.
 pub fn strip_of(picture: Str) -> Strip {
@@ -53,4 +55,43 @@ pub fn isolated_in_corner(frame: Frame) -> Int {
   }
 
   count
+}
+
+pub fn read_and_fit(text: Str) -> (Plan, Frame) {
+  given = plan.parse(text)
+  (given, fitting.fit(given.verse, given.cloth, given.borders))
+}
+
+// Writes a plan whose frame is a plain line of `across` by `down` stitches, tight around its verse.
+pub fn ring(across: Int, down: Int) -> Text {
+  "verse {across - 2} x {down - 2}\ncloth {across} x {down}\nthread g green\ngap 0\nband\n g\n"
+}
+
+// A frame of 30 by 30, with nothing in its middle ninth.
+pub const two_rings = "verse 8 x 8\ncloth 30 x 30\nthread r red\nthread g green\n"
+  + "gap 1\nband Inner\n  r\ngap 8\nband Outer\n  g\n"
+
+type VerseSide = Int where 1 <= it <= 25
+type SmallGap = Int where 0 <= it <= 6
+
+// A frame of two bands for a test to generate.
+pub data SmallFrame {
+  across: VerseSide,
+  down: VerseSide,
+  has_spare: Bool,
+  bands: [(SmallStrip, SmallGap); 2],
+}
+
+pub fn SmallFrame.frame(self) -> Frame {
+  verse = Extent { across: @across, down: @down }
+  var frame = Frame.new(verse, Extent { ..verse, across: @across + Int(@has_spare) })
+  for (small, gap) in @bands {
+    frame.add(
+      small.strip(),
+      Cut { column: 0, direction: :rightward },
+      Extent { across: gap, down: 1 },
+    )
+  }
+
+  frame
 }
