@@ -2,6 +2,7 @@
 import markup
 import ./chart { Stitch }
 import ./frame { Extent, Frame }
+import ./grid { View }
 import ./notes
 import ./plan { Plan, Thread }
 import ./symbols { square }
@@ -34,6 +35,7 @@ pub fn draw(plan: Plan, frame: Frame) -> Text {
   width = 2 * margin + max(size.across * square, max(top.width, key.width + bands.width))
   height = key_top + max(key.height, bands.height) + margin
   definitions = List.filled_by(plan.threads.size, id => symbols.define(id, plan.threads[id].color))
+  view = View { shown: frame.area(), side: F64(square) }
   page: Html = """
     <svg xmlns='http://www.w3.org/2000/svg' width='{width}' height='{height}' viewBox='0 0 {width} {height}' font-family='sans-serif' font-size='13' fill='#2b2622'>
     <title>{plan.title}</title>
@@ -45,7 +47,7 @@ pub fn draw(plan: Plan, frame: Frame) -> Text {
     <rect width='{size.across * square}' height='{size.down * square}' fill='#fffdf6'/>
     <g id='stitches'>
     {stitch_symbols(frame, stitches)}</g>
-    {grid(size)}
+    {view.rule(frame.area())}
     {verse_panel(frame)}
     </g>
     <g id='key' transform='translate({margin} {key_top})'>
@@ -78,43 +80,6 @@ fn stitch_symbols(frame: Frame, stitches: [Stitch]) -> List<Html> {
     row = stitch.y + frame.reach.down
     symbols.place(stitch.thread, column * square, row * square)
   })
-}
-
-// Rules every square, with a heavy numbered line at each tenth, and points to the center.
-fn grid(size: Extent) -> Html {
-  width = size.across * square
-  height = size.down * square
-  var light = "", heavy = "M0 0H{width}V{height}H0z", numbers = List<Html>()
-  for column in 1..size.across {
-    x = column * square
-    if column % 10 != 0 {
-      light.add("M{x} 0V{height}")
-      continue
-    }
-
-    heavy.add("M{x} 0V{height}")
-    numbers.push("<text x='{x}' y='-12' text-anchor='middle'>{column}</text>")
-  }
-
-  for row in 1..size.down {
-    y = row * square
-    if row % 10 != 0 {
-      light.add("M0 {y}H{width}")
-      continue
-    }
-
-    heavy.add("M0 {y}H{width}")
-    numbers.push("<text x='-12' y='{y + 3}' text-anchor='end'>{row}</text>")
-  }
-
-  arrows = "M{width / 2} -1l-5-8h10zM{width / 2} {height + 1}l-5 8h10z"
-    + "M-1 {height / 2}l-8-5v10zM{width + 1} {height / 2}l8-5v10z"
-  """
-    <path d='{light}' fill='none' stroke='#6b6258' stroke-opacity='.35' stroke-width='.6'/>
-    <path d='{heavy}' fill='none' stroke='#2b2622' stroke-opacity='.75'/>
-    <path d='{arrows}'/>
-    <g font-size='10'>{numbers}</g>
-    """
 }
 
 fn verse_panel(frame: Frame) -> Html {
