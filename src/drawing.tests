@@ -1,15 +1,7 @@
 // These tests read the finished SVG back, and check the rules on what a stitcher would see.
 import ./fitting { Border, Gap }
+import ./reading { between, number }
 import ./sketch { SmallStrip }
-
-fn between(text: Str, start: Str, end: Str) -> Str {
-  rest = text.cut_text(start).1 else panic("the chart has that part")
-  rest.cut_text(end).0
-}
-
-fn number(tag: Str, attribute: Str) -> Int {
-  between(tag, " {attribute}='", "'").to_int() else panic("that's a number")
-}
 
 // Returns the name of the symbol on each square of the grid that has one.
 fn symbols_on(svg: Str) -> Map<(Int, Int), Text> {

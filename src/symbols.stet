@@ -1,4 +1,4 @@
-// The chart's symbols. Each fills a square of 12 by 12, in its thread's color.
+// The chart's symbols. Each fills a square of 12 by 12, in its thread's color or in plain black.
 import colors { Color }
 import markup
 
@@ -31,12 +31,12 @@ fn ink_on(color: Color) -> Color {
   if lightness > 0.62 { colors.rgb(0, 0, 0) } else { colors.rgb(255, 255, 255) }
 }
 
+fn number_of(index: Size) -> Int { index - Shape.all.size + 1 }
+
 // No two indexes get the same symbol. When the shapes run out, the rest are numbered.
 fn mark(index: Size, ink: Color) -> Html {
-  shape = Shape.all.get(index) else {
-    number = index - Shape.all.size + 1
-    return "<text x='6' y='9' font-size='8' text-anchor='middle' fill='{ink}'>{number}</text>"
-  }
+  shape = Shape.all.get(index)
+    else return "<text x='6' y='9' font-size='8' text-anchor='middle' fill='{ink}'>{number_of(index)}</text>"
 
   fill = if shape.is_filled { "{ink}" } else { "none" }
   "<path d='{shape.outline}' fill='{fill}' stroke='{ink}' stroke-width='1.2' stroke-linejoin='round'/>"
@@ -47,11 +47,27 @@ pub fn define(index: Size, color: Color) -> Html {
   "<g id='t{index}'><rect width='12' height='12' fill='{color}'/>{mark(index, ink_on(color))}</g>\n"
 }
 
+// Defines it in black instead. It has no background, so that a page's shading shows through.
+pub fn define_black(index: Size) -> Html {
+  black = mark(index, colors.rgb(0, 0, 0))
+  digits = "{max(number_of(index), 0)}".size
+  if digits <= 2 { return "<g id='t{index}'>{black}</g>\n" }
+
+  // With no color to tell them apart, long numbers mustn't run into their neighbors.
+  scale = 2.0 / F64(digits)
+  "<g id='t{index}' transform='translate(6 6) scale({scale}) translate(-6 -6)'>{black}</g>\n"
+}
+
 pub fn place(index: Size, x: Int, y: Int) -> Html { "<use href='#t{index}' x='{x}' y='{y}'/>\n" }
 
 test "every thread has its own symbol" {
   marks = List.filled_by(100, index => mark(index, colors.rgb(0, 0, 0)).into_text())
   expect Set.of(marks).size == 100
+}
+
+test "in black, a number is made smaller once it has three digits" {
+  expect not define_black(each(0, 16, 114)).text().contains("scale")
+  expect define_black(115).text().contains("scale(0.66")
 }
 
 expect ink_on(colors.rgb(20, 30, 90)) == colors.rgb(255, 255, 255)
