@@ -12,7 +12,7 @@ const grid_top = 112
 const line_height = 20
 
 // A piece of the page, and how far it goes to the right and down.
-data Section { content: Html, width: Int, height: Int }
+pub data Section { content: Html, width: Int, height: Int }
 
 pub fn draw(plan: Plan, frame: Frame) -> Text {
   // The symbols are made from the whole frame's list, and the key from that same list's counts.
@@ -31,7 +31,7 @@ pub fn draw(plan: Plan, frame: Frame) -> Text {
   top = heading(plan, size)
   key = thread_key(plan.threads, totals)
   key_top = grid_top + size.down * square + margin
-  bands = band_notes(plan, frame)
+  bands = band_notes(plan, frame, text_width)
   width = 2 * margin + max(size.across * square, max(top.width, key.width + bands.width))
   height = key_top + max(key.height, bands.height) + margin
   definitions = List.filled_by(plan.threads.size, id => symbols.define(id, plan.threads[id].color))
@@ -118,16 +118,17 @@ fn key_line(y: Int, total: Int, name: Str) -> Html {
   "<text x='150' y='{y}' text-anchor='end'>{count}</text><text x='170' y='{y}'>{name}</text>\n"
 }
 
-fn band_notes(plan: Plan, frame: Frame) -> Section {
+// `measure` gives the width of a text at a size of font.
+pub fn band_notes(plan: Plan, frame: Frame, measure: fn(Str, Int) -> Int) -> Section {
   var lines: List<Html> = ["<text font-weight='bold'>Bands, from the verse outward</text>\n"]
   var y = 0, width = 0
   for index, border in plan.borders {
     y += line_height
-    width = max(width, text_width(border.name, 13))
+    width = max(width, measure(border.name, 13))
     lines.push("<text y='{y}'>{border.name}</text>\n")
     for note in notes.about_band(frame, index) {
       y += 15
-      width = max(width, 16 + text_width(note, 11))
+      width = max(width, 16 + measure(note, 11))
       lines.push("<text x='16' y='{y}' font-size='11' fill='#6b6258'>{note}</text>\n")
     }
   }

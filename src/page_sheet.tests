@@ -1,6 +1,6 @@
 // These tests read the finished pages back, and check what a stitcher would see.
 import colors
-import ./reading { between, decimal, number }
+import ./reading { between, decimal, number, tags }
 import ./sketch { SmallFrame, read_and_fit, ring, two_rings }
 
 const smallest = PageSize { columns: 10, rows: 10 }
@@ -15,8 +15,6 @@ fn drawn(text: Str, page_number: Int) -> Text {
     page_number - 1,
   )
 }
-
-fn tags(text: Str, name: Str) -> List<Str> { copy text.split_text("<{name}").list()[1..] }
 
 type SmallSide = Int where 10 <= it <= 24
 

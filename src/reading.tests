@@ -12,3 +12,6 @@ pub fn number(tag: Str, attribute: Str) -> Int {
 pub fn decimal(text: Str, start: Str, end: Str) -> F64 {
   between(text, start, end).to_float() else panic("that's a number")
 }
+
+// Returns what follows each opening of a tag with this name, up to the next.
+pub fn tags(text: Str, name: Str) -> List<Str> { copy text.split_text("<{name}").list()[1..] }
