@@ -1,7 +1,7 @@
 # Notes
 
 ## Open questions about the spec
-None.
+- **Should a whole set of pages be kept if something fails after it's in place?** The ticket says that a failure leaves nothing behind. But if the list can't be printed, or the disk fails at its last sync, we keep the set, exit with 3 and say that it was saved, since removing it could stop halfway and break rule 9.
 
 ## Rules that must always hold
 1. The left side mirrors the right, and the top mirrors the bottom, stitch for stitch.
@@ -38,3 +38,5 @@ None.
 - The size of a square depends only on the page size, so a small frame isn't enlarged to fill its sheet.
 - A grid line, a center line or a side of the verse is on a page if it crosses or borders any square that the page shows, gray or not.
 - A hidden file is enough to make FOLDER not empty.
+- To keep rule 9, a finished folder takes an empty FOLDER's place in one step, and keeps its permissions, less the umask. A link to an empty folder is followed. One that can't be replaced, such as the top of a USB stick, another user's folder or one in a read-only folder, is refused with exit 3.
+- A run that's killed while it saves pages may leave a hidden folder, .partial-tree-of-FOLDER, beside FOLDER. The next save to FOLDER removes it.

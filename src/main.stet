@@ -1,18 +1,30 @@
-// framefit [PLAN] [-o CHART]
+// framefit [PLAN] [-o CHART | --pages FOLDER [--page-size 40x50]]
 import cli
+import error
+import file_trees
 import io
 import system
+import ./cover
 import ./drawing
 import ./fitting
+import ./frame { Frame }
+import ./page_sheet
+import ./paging { Page, PageSize }
 import ./plan
 
 // Fits nested cross-stitch borders around a verse, and draws the chart as SVG.
 data Options {
-  plan: cli.File?,  // the verse, cloth, threads and bands (default: standard input)
-  out: cli.File?,   // where to save the chart (default: standard output)
+  plan: cli.File?,       // the verse, cloth, threads and bands (default: standard input)
+  out: cli.File?,        // where to save the chart (default: standard output)
+  pages: cli.File?,      // save the chart as pages in this new or empty folder, and list them
+  page_size: PageSize?,  // the columns and rows on a page, each 10 to 100 (default: 60x80)
 }
+  where pages is not none or page_size is none, "--page-size needs --pages",
+    pages is none or out is none, "--pages can't be used with -o"
 
-Options is cli.Cli { plan as "PLAN", out as "-o --out" }
+Options is cli.Cli {
+  plan as "PLAN", out as "-o --out", pages as "--pages FOLDER", page_size as "--page-size SIZE"
+}
 
 type Failure = no_room(Text) | bad_input(Text) | write_failed(Text)
 
@@ -42,6 +54,66 @@ fn read_plan(options: Options) -> plan.Plan {
   }
 }
 
+fn cannot_save(reason: Str) -> Failure { :write_failed("couldn't save the pages: {reason}") }
+
+fn explain_save(cause: error.Error, to: Path) -> Failure {
+  // The disk can still fail after the whole set is in place, as it makes the new name durable.
+  if cause.code == "other" and (io.exists("{to}/cover.svg") catch _ { false }) {
+    return :write_failed("the pages were saved, but may not survive a power cut: {cause.detail()}")
+  }
+
+  // It's another user's folder, a broken link, or a folder that was filled after we looked.
+  if cause.code == "exists" {
+    return cannot_save("the folder isn't empty, or can't be replaced. Name a new one")
+  }
+
+  cannot_save("{cause.detail()}")
+}
+
+// Returns the path that the finished folder will be renamed to. A link or "." can't be renamed
+// over, so for a folder that's already there, this is its real name.
+fn destination(folder: Path) -> Path {
+  if not io.exists(folder) { return folder }
+  if not io.list_names(folder).is_empty() { fail io.error(folder, :not_empty) }
+  system.any_path(io.real_path(folder))
+}
+
+// The sheets are written beside `to` and take its place in one step, which the system refuses if
+// anything is in it by then.
+fn save_sheets(to: Path, given: plan.Plan, fitted: Frame, size: PageSize, pages: [Page]) {
+  options = system.TreeOptions {
+    max_total_bytes: system.no_limit,
+    mode: 0o666,
+    allow_empty_target: true,
+  }
+
+  file_trees.save_tree_with(to, options, tree => {
+    tree.add_file("cover.svg", add => add(cover.draw(given, fitted, size, pages)))
+    for index in 0..pages.size {
+      svg = page_sheet.draw(given.title, fitted, size, pages, index)
+      tree.add_file("page-{(index + 1).zero_pad(3)}.svg", add => add(svg))
+    }
+  })
+}
+
+fn save_pages(folder: Path, given: plan.Plan, fitted: Frame, size: PageSize) {
+  pages = paging.cut(fitted, size, given.threads.size) catch _ {
+    fail Failure.bad_input(
+      "the chart needs more than {paging.max_pages} pages of {size}, which is the limit"
+    )
+  }
+
+  to = destination(folder) catch e { fail cannot_save("{e}") }
+  save_sheets(to, given, fitted, size, pages) catch e { fail explain_save(e, to) }
+  if folder.display() is "." | "./" {
+    io.print_error("framefit: this folder was replaced, so run `cd .` to see the pages")
+  }
+
+  io.write_stdout(paging.list(pages, given.threads)) catch e {
+    fail Failure.write_failed("the pages were saved, but their list was lost: {e}")
+  }
+}
+
 fn run(options: Options) {
   // What's drawn is the frame that was fitted to this plan.
   claim before drawing.draw(drawn_plan, drawn_frame) {
@@ -55,13 +127,17 @@ fn run(options: Options) {
   }
 
   given = read_plan(options)
-  frame = fitting.fit(given.verse, given.cloth, given.borders) catch e {
+  fitted = fitting.fit(given.verse, given.cloth, given.borders) catch e {
     fail Failure.no_room(
       "the frame needs at least {e.needed} stitches, but the cloth has {given.cloth}"
     )
   }
 
-  svg = drawing.draw(given, frame)
+  if options.pages is some(folder) {
+    return save_pages(folder.path(), given, fitted, options.page_size else paging.default_size)
+  }
+
+  svg = drawing.draw(given, fitted)
   io.save_or_print(options.out?.path(), add => add(svg)) catch e { fail cannot_write(e) }
 }
 

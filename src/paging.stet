@@ -10,6 +10,23 @@ pub type PageSide = Int where 10 <= it <= 100
 // The most that one page owns.
 pub data PageSize { columns: PageSide, rows: PageSide }
 
+pub const default_size = PageSize { columns: 60, rows: 80 }
+
+pub PageSize is Shown {
+  fn text(self) -> Text { "{@columns}x{@rows}" }
+}
+
+pub PageSize is FromText {
+  misfit = "must be like 40x50, with 10 to 100 each way"
+
+  fn read(text: Str) -> PageSize? {
+    (columns, rows) = text.cut('x')
+    PageSize { columns: try read_side(columns), rows: try read_side(try rows) }
+  }
+}
+
+fn read_side(text: Str) -> PageSide? { PageSide.of(try text.parse_digits(10)) }
+
 // `counts` has the number of stitches in `area` for each thread.
 pub data Page { area: Area, counts: List<Int> }
 
