@@ -125,3 +125,22 @@ pub fn totals(charted: [Stitch], thread_count: Size) -> List<Int> {
   for stitch in charted { counts[stitch.thread] += 1 }
   counts
 }
+
+// A part's own list has the same counts as that part of the whole list.
+pub proof fn part_is_filtered(frame: Frame, area: Area, whole: [Stitch], part: [Stitch]) {
+  require in_order(whole), in_order(part)
+  require every stitch: Stitch {
+    part.has(stitch) == (whole.has(stitch) and stitch.is_in(frame, area))
+  }
+
+  claim every id: Int {
+    part.count(stitch => stitch.thread == id)
+      == whole.count(stitch => stitch.is_in(frame, area) and stitch.thread == id)
+  }
+
+  same_members_sorted(
+    part,
+    whole.filter(stitch => stitch.is_in(frame, area)),
+    (first, second) => first.is_before(second.x, second.y),
+  )
+}

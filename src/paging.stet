@@ -1,5 +1,7 @@
 // Cuts the chart into pages, and lists what each one owns.
-import ./chart
+part proofs/paging
+
+import ./chart { Stitch }
 import ./frame { Area, Frame }
 import ./plan { Thread }
 
@@ -32,17 +34,74 @@ pub data Page { area: Area, counts: List<Int> }
 
 pub data TooManyPages {}
 
+// Whether an area is cut before the page at `left`, in the row of pages from `top` to `bottom`.
+spec fn is_cut_before(area: Area, left: Int, top: Int, bottom: Int) -> Bool {
+  area.bottom <= top or (area.top == top and area.bottom == bottom and area.right <= left)
+}
+
+// Whether the pages go row by row, and share no square.
+spec fn in_reading_order(pages: [Page]) -> Bool {
+  every later in 0..pages.size {
+    every earlier in 0..later {
+      is_cut_before(
+        pages[earlier].area,
+        pages[later].area.left,
+        pages[later].area.top,
+        pages[later].area.bottom,
+      )
+    }
+  }
+}
+
+spec fn is_owned(stitch: Stitch, pages: [Page], frame: Frame) -> Bool {
+  any page in pages { stitch.is_in(frame, page.area) }
+}
+
+// Whether the page counts just those of the listed stitches that it owns.
+spec fn counts_own(page: Page, listed: [Stitch], frame: Frame, thread_count: Int) -> Bool {
+  page.counts.size == thread_count and every id in 0..thread_count {
+    page.counts[id]
+      == listed.count(stitch => stitch.is_in(frame, page.area) and stitch.thread == id)
+  }
+}
+
 // Returns the pages that own a stitch, in reading order.
 pub fn cut(frame: Frame, size: PageSize, thread_count: Size) -> List<Page> {
+  // Every stitch is owned by exactly one page, which counts it under its own thread.
+  claim if succeeds { in_reading_order(result) }
+  claim if succeeds {
+    if chart.stitches(frame) returns listed {
+      (every stitch in listed { is_owned(stitch, result, frame) })
+        and every page in result { counts_own(page, listed, frame, thread_count) }
+    }
+  }
+
+  claim if succeeds { result.size <= 999 }
+
   // It goes a page at a time, so that a huge frame is refused without listing all of its stitches.
   whole = frame.size()
   var pages = List<Page>(), top = 0
   while top < whole.down {
+    invariant owns_all_before(pages, frame, 0, top, top)
+    invariant pages.size <= max_pages
+    invariant if chart.stitches(frame) returns listed {
+      every page in pages { counts_own(page, listed, frame, thread_count) }
+    }
+
     bottom = min(top + size.rows, whole.down)
     var left = 0
     while left < whole.across {
+      invariant owns_all_before(pages, frame, left, top, bottom)
+      invariant pages.size <= max_pages
+      invariant if chart.stitches(frame) returns listed {
+        every page in pages { counts_own(page, listed, frame, thread_count) }
+      }
+
       right = min(left + size.columns, whole.across)
-      add_page(edit pages, frame, Area { left, top, right, bottom }, thread_count)
+      if page_at(frame, Area { left, top, right, bottom }, thread_count) is some(page) {
+        pages.push(page)
+      }
+
       if pages.size > max_pages { fail TooManyPages {} }
       left = right
     }
@@ -53,16 +112,50 @@ pub fn cut(frame: Frame, size: PageSize, thread_count: Size) -> List<Page> {
   pages
 }
 
-fn add_page(edit pages: List<Page>, frame: Frame, area: Area, thread_count: Size) {
-  owned = chart.stitches_in(frame, area)
-  if not owned.is_empty() {
-    pages.push(Page { area, counts: chart.totals(owned, thread_count) })
+// Returns none if the area has no stitch.
+fn page_at(frame: Frame, area: Area, thread_count: Size) -> Page? {
+  claim if result is some(page) { page.area == area }
+  claim if chart.stitches(frame) returns listed {
+    if result is some(page) { counts_own(page, listed, frame, thread_count) }
   }
+
+  claim if result is none {
+    every stitch: Stitch {
+      not (stitch.is_in(frame, area) and frame.has_stitch(stitch.x, stitch.y, stitch.thread))
+    }
+  }
+
+  owned = chart.stitches_in(frame, area)
+  proof if chart.stitches(frame) returns listed {
+    chart.part_is_filtered(frame, area, listed, owned)
+  }
+
+  if owned.is_empty() { none } else { Page { area, counts: chart.totals(owned, thread_count) } }
 }
 
 // Returns the number of stitches in each thread, on all the pages together.
 pub fn totals(pages: [Page], thread_count: Size) -> List<Int> {
   List.filled_by(thread_count, id => pages.sum(page => page.counts[id]))
+}
+
+// The pages' totals are those in the key of the one-sheet chart.
+pub proof fn pages_add_up(frame: Frame, size: PageSize, thread_count: Size, id: Size) {
+  require id < thread_count
+
+  claim if cut(frame, size, thread_count) returns pages and chart.stitches(frame) returns listed {
+    if totals(pages, thread_count) returns sums {
+      sums[id] == listed.count(stitch => stitch.thread == id)
+    }
+  }
+
+  if cut(frame, size, thread_count) returns pages and chart.stitches(frame) returns listed {
+    owned_stitches_add_up(pages, listed, frame, thread_count, id)
+    count_same(
+      listed,
+      stitch => is_owned(stitch, pages, frame) and stitch.thread == id,
+      stitch => stitch.thread == id,
+    )
+  }
 }
 
 // Says which squares the page owns, counting from 1.
