@@ -97,6 +97,24 @@ fn save_sheets(to: Path, given: plan.Plan, fitted: Frame, size: PageSize, pages:
 }
 
 fn save_pages(folder: Path, given: plan.Plan, fitted: Frame, size: PageSize) {
+  // All that it writes is one new folder, which never replaces one that has anything in it.
+  claim never uses files except [
+    files.read,
+    file_trees.save_tree_with,
+    file_trees.TreeWriter.add_file,
+  ]
+  claim before file_trees.save_tree_with(_, options, _) { not options.replace_target }
+
+  // What's saved and listed is the pages that were cut from this frame.
+  claim before save_sheets(_, _, saved_frame, _, saved_pages) {
+    saved_frame == fitted
+      and last paging.cut(cut_frame, _, _) returned cut_pages
+      and cut_frame == fitted
+      and cut_pages == saved_pages
+  }
+
+  claim before paging.list(listed, _) { save_sheets(pages: listed) returned _ }
+
   pages = paging.cut(fitted, size, given.threads.size) catch _ {
     fail Failure.bad_input(
       "the chart needs more than {paging.max_pages} pages of {size}, which is the limit"
@@ -117,6 +135,16 @@ fn save_pages(folder: Path, given: plan.Plan, fitted: Frame, size: PageSize) {
 fn run(options: Options) {
   // What's drawn is the frame that was fitted to this plan.
   claim before drawing.draw(drawn_plan, drawn_frame) {
+    last read_plan returned wanted
+      and wanted == drawn_plan
+      and last fitting.fit(verse, cloth, borders) returned fitted
+      and verse == wanted.verse
+      and cloth == wanted.cloth
+      and borders == wanted.borders
+      and fitted == drawn_frame
+  }
+
+  claim before save_pages(_, drawn_plan, drawn_frame, _) {
     last read_plan returned wanted
       and wanted == drawn_plan
       and last fitting.fit(verse, cloth, borders) returned fitted
