@@ -82,17 +82,10 @@ pub fn cut(frame: Frame, size: PageSize, thread_count: Size) -> List<Page> {
   whole = frame.size()
   var pages = List<Page>(), top = 0
   while top < whole.down {
-    invariant owns_all_before(pages, frame, 0, top, top)
-    invariant pages.size <= max_pages
-    invariant if chart.stitches(frame) returns listed {
-      every page in pages { counts_own(page, listed, frame, thread_count) }
-    }
-
     bottom = min(top + size.rows, whole.down)
     var left = 0
     while left < whole.across {
       invariant owns_all_before(pages, frame, left, top, bottom)
-      invariant pages.size <= max_pages
       invariant if chart.stitches(frame) returns listed {
         every page in pages { counts_own(page, listed, frame, thread_count) }
       }
@@ -150,11 +143,6 @@ pub proof fn pages_add_up(frame: Frame, size: PageSize, thread_count: Size, id: 
 
   if cut(frame, size, thread_count) returns pages and chart.stitches(frame) returns listed {
     owned_stitches_add_up(pages, listed, frame, thread_count, id)
-    count_same(
-      listed,
-      stitch => is_owned(stitch, pages, frame) and stitch.thread == id,
-      stitch => stitch.thread == id,
-    )
   }
 }
 

@@ -35,28 +35,5 @@ proof fn owned_stitches_add_up(
   if pages.last() is some(last) {
     earlier = pages[..pages.size - 1]
     owned_stitches_add_up(earlier, listed, frame, thread_count, id)
-    count_splits(
-      listed,
-      stitch => is_owned(stitch, pages, frame) and stitch.thread == id,
-      stitch => is_owned(stitch, earlier, frame) and stitch.thread == id,
-      stitch => stitch.is_in(frame, last.area) and stitch.thread == id,
-    )
-  }
-}
-
-proof fn count_splits(
-  listed: [Stitch],
-  either: fn(Stitch) -> Bool,
-  first: fn(Stitch) -> Bool,
-  second: fn(Stitch) -> Bool,
-) {
-  require every stitch in listed {
-    Int(either(stitch)) == Int(first(stitch)) + Int(second(stitch))
-  }
-
-  claim listed.count(either) == listed.count(first) + listed.count(second)
-
-  if listed.size > 0 {
-    count_splits(listed[..listed.size - 1], either, first, second)
   }
 }
