@@ -7,6 +7,7 @@ the gaps and repeat counts, and draws an SVG symbol chart with thread totals.
     stet build                                       # writes tmp/main
     tmp/main examples/wedding.txt -o wedding.svg
     tmp/main < examples/one-way.txt > doves.svg
+    tmp/main examples/wedding.txt --pages wedding    # numbered pages to print
 
 It exits with 1 if the frame can't fit, and says how much cloth it needs. It exits with 2 for a
 mistake in the plan or the command, and with 3 if the chart can't be written.
@@ -61,6 +62,40 @@ line's number:
 That check has a limit. An unindented row that starts with `#` is taken for a comment if it also has an
 unknown character, as `#.q.` may, or follows a setting. It's then left out with no warning.
 
+## Pages to stitch from
+
+    tmp/main examples/wedding.txt --pages wedding
+    tmp/main examples/wedding.txt --pages large-print --page-size 40x50
+
+`--pages FOLDER` saves cover.svg, page-001.svg, page-002.svg and so on. In place of the chart, it
+prints what each page owns, with its stitches in each thread, and then the totals:
+
+    page 1: columns 1-60, rows 1-80: g 198, r 262
+    page 2: columns 61-61, rows 1-80: g 80
+    2 pages: g 278, r 262
+
+`--page-size` gives the columns and rows that a page owns, each from 10 to 100. The default, 60x80, has
+squares of 2.6 mm, and 40x50 has squares of 3.8 mm. A page with no stitch is left out.
+
+**To print them,** open each sheet in a web browser, and print it upright on A4 or Letter, at a scale of
+100%, with margins of 10 mm and no headers or footers. Every sheet is 190 × 250 mm. Only the cover,
+which has the map of the pages, the key and the bands' notes, needs color.
+
+The gray squares repeat the three columns before a page and the three rows above it, to help you find
+your place, and aren't in its counts. The dashed line is the verse, and each edge names the page that
+adjoins it. A long title shrinks to fit, and so does a full cover. So with dozens of pages each way, or
+dozens of bands, the cover is easier to read on a screen.
+
+FOLDER has to be empty or missing, and its parent has to exist. You get the whole set or none of it.
+The first of these failures is told:
+1. A bad page size, `--page-size` without `--pages`, or `--pages` with `-o` exits with 2.
+2. A mistake in the plan exits with 2, and a frame that can't fit with 1.
+3. More than 999 pages exits with 2.
+4. A FOLDER that isn't empty, or sheets that can't be written, exit with 3.
+
+The finished folder takes an empty FOLDER's place. So if your shell is in it, run `cd .` to see the
+pages. If it can't be replaced, like the top of a USB stick, name a new folder inside it.
+
 ## How it chooses
 
 Each strip is mirrored on the diagonal at the corners, and again at the middle of each side. Every
@@ -91,6 +126,14 @@ Also proved: fitting always ends, and a frame is refused exactly when it wouldn'
 narrowest gaps. Otherwise the search always ends with a layout, and never panics itself. That leaves
 out the helpers that add up sizes and score mirrors, which `fit` lists, and running out of memory.
 
+Proved of the pages, whenever a frame is cut into them:
+- Every stitch in that list is owned by exactly one page. The pages are in reading order, and there are
+  at most 999.
+- A page's count for each thread is the number of those stitches that it owns, and the pages' counts
+  add up to the whole chart's totals.
+- The pages that are handed on to be saved and listed are those of the fitted frame. They're only written
+  by the standard library's call that saves a whole folder, which is never told to replace a full one.
+
 Only tested:
 - Reading the plan. Plans are written out and read back, and damaged ones are tried. So are rows with
   mixed or missing indentation, which must come back as drawn or be refused at the first slip. All
@@ -105,3 +148,9 @@ Only tested:
   They check each square, each symbol's color, name and total, the mirroring and the grid's numbers.
 - The exit codes, the size that a refusal names, and that a chart is saved whole or not at all, and
   never by `-o` over the plan that was read.
+- Where the pages are cut, that empty ones are left out, and that 999 pages aren't refused.
+- Drawing the sheets and printing the list. Tests read the pages back and join them up into the chart.
+  They check the gray squares, symbols, grid, arrows, verse, adjoining pages, map and key. Whether a text
+  fits is judged by a generous guess at its width, since the reader's font isn't known.
+- That pages are saved whole or not at all, and leave your files alone. Tests try kills, power cuts, a
+  full or failing disk, and two runs at once.
