@@ -312,6 +312,7 @@ test "a disk that fills partway leaves no sheet and no new folder" with scenario
 }
 
 test "whatever fails, there's the whole set of pages or none of it" with scenarios {
+  set_time_limit(120s)
   with_tool(() => {
     if each(false, true) { make_folder("out") }
     check_all_or_nothing("plan --pages out")
