@@ -1,7 +1,7 @@
 # Notes
 
 ## Open questions about the spec
-- **Should a whole set of pages be kept if something fails after it's in place?** The ticket says that a failure leaves nothing behind. But if the list can't be printed, or the disk fails at its last sync, we keep the set, exit with 3 and say that it was saved, since removing it could stop halfway and break rule 9.
+- **May a `corner` line give a corner with an isolated stitch?** The ticket puts up with a broken motif or a stray, but doesn't name rule 4. So we keep that rule: if the corner that's asked for would have an isolated stitch, and the strip has a corner with none, the line is refused with exit 2, and the message names the nearest corner that would do. That includes a stray that touches nothing at all.
 
 ## Rules that must always hold
 1. The left side mirrors the right, and the top mirrors the bottom, stitch for stitch.
@@ -13,6 +13,8 @@
 7. If I get a chart, every row that I drew in a band is in its strip, lined up as I drew it.
 8. Every stitch of the frame is owned by exactly one page, in its right place and thread, so the pages' counts add up to the key's totals.
 9. Saving pages never changes or removes a file that I already have, and I get the whole set or none of it.
+10. The notes, on the chart and on the cover, name the column and direction that each band's corners really have.
+11. A `corner` line never changes how much cloth a frame needs at least.
 
 ## Other rules
 - An isolated stitch touches no other stitch of its band, not even diagonally. So the single yellow eye of a flower isn't isolated, but a free dot is.
@@ -23,6 +25,8 @@
 - The verse may be half a stitch off center, with a spare column to its right or row below it, if that suits the strips. That line counts toward the first gap, so a gap that's one number centers the verse exactly. The chart's notes say when there's a spare line.
 - Bands are never dropped or reordered to make a frame fit.
 - A corner is the square block where two sides meet. A free dot that the strip itself draws counts as isolated there too.
+- With no direction on a `corner` line, the better one is judged as any corner is, together with the gaps. A tie goes to rightward.
+- A `corner` line's column is checked against its band's first row. Isolated stitches are looked for once the band has ended, so a mistake in its rows, or in the line that ends it, is told first.
 - A motif is a group of touching stitches of one thread that doesn't run on into its own next repeat. It's broken if a mirror changes its shape, by cutting it or joining it to its reflection.
 - The middle of a side is judged as if its corners were far away. So on a very short side, the notes may tell of a seam or a flaw there that can't be seen.
 - A gap is widened by at most 32 stitches beyond its least, and the search keeps the best 5,000 layouts after each band. So with over seven bands, or very wide ranges, the gaps may not be the best possible.
@@ -39,4 +43,5 @@
 - A grid line, a center line or a side of the verse is on a page if it crosses or borders any square that the page shows, gray or not.
 - A hidden file is enough to make FOLDER not empty.
 - To keep rule 9, a finished folder takes an empty FOLDER's place in one step, and keeps its permissions, less the umask. A link to an empty folder is followed. One that can't be replaced, such as the top of a USB stick, another user's folder or one in a read-only folder, is refused with exit 3.
+- If the whole set of pages is already in place when something fails, it's kept, and the program exits with 3 and says that it was saved.
 - A run that's killed while it saves pages may leave a hidden folder, .partial-tree-of-FOLDER, beside FOLDER. The next save to FOLDER removes it.
