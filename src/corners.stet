@@ -17,6 +17,14 @@ fn penalty(flaws: Flaws) -> Int {
 
 pub data Corner { cut: Cut, flaws: Flaws }
 
+// The corner that the stitcher asks for. `column` counts from 0, as a cut's does. With no
+// `direction`, either will do.
+pub data Wish { column: Size, direction: Direction? = none }
+
+fn Wish.allows(self, cut: Cut) -> Bool {
+  cut.column == @column and (@direction is none or @direction == cut.direction)
+}
+
 // Whether the flaws that decide a corner's rank are really those of this cut.
 spec fn describes(flaws: Flaws, strip: Strip, cut: Cut) -> Bool {
   (flaws.isolated > 0) == has_isolated(strip, cut) and (flaws.strays > 0) == has_strays(strip, cut)
@@ -82,9 +90,12 @@ pub fn Trials.penalty(self, corner: Corner, size: Extent) -> Int {
     + penalty(@middle(corner.cut, size.down))
 }
 
-// A corner of a lower rank always wins, whatever that does to the middles of the sides.
-fn Corner.rank(self) -> Int {
-  (if @flaws.isolated > 0 { 2 } else { 0 }) + (if @flaws.strays > 0 { 1 } else { 0 })
+// A corner of a lower rank always wins, whatever that does to the middles of the sides. A wish
+// counts for more than strays, but for less than isolated stitches (rule 4 in NOTES.md).
+fn Corner.rank(self, wish: Wish?) -> Int {
+  (if @flaws.isolated > 0 { 4 } else { 0 })
+    + (if wish is some(wanted) and not wanted.allows(@cut) { 2 } else { 0 })
+    + (if @flaws.strays > 0 { 1 } else { 0 })
 }
 
 // Whether `cut` makes a corner with no isolated stitches, or else none does.
@@ -114,7 +125,7 @@ proof fn Trials.was_tried(self, cut: Cut) {
 }
 
 // Returns the best corner for a band whose outer edge has this size.
-pub fn Trials.best(self, size: Extent) -> Corner {
+pub fn Trials.best(self, size: Extent, wish: Wish? = none) -> Corner {
   claim @corners.has(result)
   claim @avoids_isolated(result.cut)
   claim every other in @corners {
@@ -122,10 +133,12 @@ pub fn Trials.best(self, size: Extent) -> Corner {
   }
 
   claim every other in @corners {
-    if other.flaws.isolated == 0 and other.flaws.strays == 0 { result.flaws.strays == 0 }
+    if wish is none and other.flaws.isolated == 0 and other.flaws.strays == 0 {
+      result.flaws.strays == 0
+    }
   }
 
-  claim is_preferred(@strip, result.cut)
+  claim if wish is none { is_preferred(@strip, result.cut) }
 
   prove every cut: Cut {
     any corner in @corners { describes(corner.flaws, @strip, cut) }
@@ -133,6 +146,6 @@ pub fn Trials.best(self, size: Extent) -> Corner {
     @was_tried(cut)
   }
 
-  @corners.min_by(corner => (corner.rank(), @penalty(corner, size)))
+  @corners.min_by(corner => (corner.rank(wish), @penalty(corner, size)))
     else panic("a strip has at least one column")
 }

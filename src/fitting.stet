@@ -2,7 +2,7 @@
 //
 // Widening a gap lengthens the sides of every band outside it, which changes their repeat counts
 // and where their middles fall. So the gaps are chosen together, for the least total penalty.
-import ./corners { Trials }
+import ./corners { Trials, Wish }
 import ./frame { Band, Extent, Frame }
 import ./strip { Strip }
 
@@ -13,7 +13,7 @@ spec fn Gap.allows(self, across: Int, down: Int) -> Bool {
   @least <= across <= @most and @least <= down <= @most
 }
 
-pub data Border { name: Text, strip: Strip, gap: Gap }
+pub data Border { name: Text, strip: Strip, gap: Gap, corner: Wish? = none }
 
 pub data ClothTooSmall { needed: Extent }
 
@@ -129,7 +129,9 @@ pub fn fit(verse: Extent, cloth: Extent, borders: [Border]) -> Frame {
   }
 
   claim if succeeds {
-    every band in result.bands { corners.is_preferred(band.strip, band.cut) }
+    every index, band in result.bands {
+      if borders[index].corner is none { corners.is_preferred(band.strip, band.cut) }
+    }
   }
 
   claim if succeeds { is_centered(verse, result.opening) }
@@ -181,7 +183,7 @@ pub fn fit(verse: Extent, cloth: Extent, borders: [Border]) -> Frame {
 
     gap = layout.gaps[index]
     size = fitted.opening.with_border(frame.reach_beyond(fitted.reach, gap, border.strip))
-    fitted.add(border.strip, trials[index].best(size).cut, gap)
+    fitted.add(border.strip, trials[index].best(size, border.corner).cut, gap)
   }
 
   fitted
@@ -207,7 +209,8 @@ fn best_layout(verse: Extent, cloth: Extent, borders: [Border], trials: [Trials]
     layouts = with_band(layouts, border, room)
     for edit layout in layouts {
       size = layout.size()
-      layout.penalty = layout.penalty_plus(trials[index].penalty(trials[index].best(size), size))
+      corner = trials[index].best(size, border.corner)
+      layout.penalty = layout.penalty_plus(trials[index].penalty(corner, size))
     }
 
     layouts.sort_by_int(layout => layout.penalty)

@@ -1,3 +1,4 @@
+import ./corners { Corner }
 import ./mirror { Flaws }
 import ./plan
 import ./sketch { SmallStrip, isolated_in_corner, strip_of }
@@ -28,13 +29,64 @@ test "the gaps widen until whole diamonds go all the way round" {
   expect trials.middle(cut, fitted.size().down) == Flaws {}
 }
 
+test "a wish is granted despite a stray and a broken motif, and only for its own band" {
+  plain = border_of("bbbbb aaa.. .....", 1, 1)
+  wished = Border { ..plain, corner: Wish { column: 1, direction: :rightward } }
+  (verse, cloth) = (extent(9, 9), extent(99, 99))
+  cut = fit(verse, cloth, [wished, plain]).bands[0].cut
+  expect cut == Cut { column: 1, direction: :rightward }
+  expect corners.try_all(plain.strip).corners.any(corner => {
+    corner.cut == cut and corner.flaws.strays == 1 and corner.flaws.broken == 1
+  })
+
+  unwished = fit(verse, cloth, [plain, plain])
+  expect unwished.bands[0].cut != cut
+  expect fit(verse, cloth, [wished, plain]).bands[1] == unwished.bands[1]
+}
+
+test "a wish with no direction gets the better one, or rightward if they tie" {
+  (picture, column, direction) = each(
+    (diamonds, 1, Direction.rightward),
+    (diamonds, 3, Direction.leftward),
+    ("a", 0, Direction.rightward),
+  )
+  border = Border { ..border_of(picture, 1, 4), corner: Wish { column } }
+  expect fit(extent(9, 9), extent(99, 99), [border]).bands[0].cut == Cut { column, direction }
+}
+
 type Few = Int where 0 <= it <= 2
 type Length = Int where 1 <= it <= 8
 
-data SmallBorder { small: SmallStrip, least: Few, stretch: Few }
+data SmallBorder { small: SmallStrip, least: Few, stretch: Few, corner: (u8, Direction?)? }
 
 fn SmallBorder.border(self) -> Border {
-  Border { name: "", strip: @small.strip(), gap: Gap { least: @least, most: @least + @stretch } }
+  Border {
+    name: "",
+    strip: @small.strip(),
+    gap: Gap { least: @least, most: @least + @stretch },
+    corner: @corner.map(((column, direction)) => Wish {
+      column: Int(column) % @small.period,
+      direction,
+    }),
+  }
+}
+
+// Returns the corners that a band may have: those with no isolated stitch, of those the ones that
+// were asked for, and of those the ones with no stray. A step that would leave none is skipped.
+fn slow_choices(border: Border, trials: Trials) -> List<Corner> {
+  var choices = narrowed(trials.corners, corner => corner.flaws.isolated == 0)
+  if border.corner is some(wish) {
+    ways = if wish.direction is some(way) { List.filled(1, way) } else { copy Direction.all[..] }
+    choices = narrowed(choices, corner => {
+      corner.cut.column == wish.column and ways.has(corner.cut.direction)
+    })
+  }
+
+  narrowed(choices, corner => corner.flaws.strays == 0)
+}
+
+fn narrowed(choices: [Corner], is_good: fn(Corner) -> Bool) -> List<Corner> {
+  if choices.any(is_good) { choices.filter(is_good) } else { copy choices }
 }
 
 // Returns the least penalty for the bands from `index` on, by trying every gap in turn. `size`
@@ -49,6 +101,7 @@ fn slow_least(
 ) -> Int? {
   if not size.fits_in(cloth) { return none }
   border = borders.get(index) else return 0
+  choices = slow_choices(border, trials[index])
   var penalties = List<Int>()
   for across in border.gap.least..=border.gap.most {
     for down in border.gap.least..=border.gap.most {
@@ -56,7 +109,8 @@ fn slow_least(
       height = border.strip.height()
       outer = extent(size.across + 2 * (across + height), size.down + 2 * (down + height))
       rest = slow_least(outer, extent(0, 0), cloth, borders, trials, index + 1) else continue
-      own = trials[index].penalty(trials[index].best(outer), outer)
+      own = choices.map(corner => trials[index].penalty(corner, outer)).min()
+        else panic("a band has a corner")
       penalties.push(gap_penalty(extent(across, down), border.gap.least, index == 0) + own + rest)
     }
   }
@@ -73,8 +127,8 @@ fn measured_penalty(fitted: Frame, borders: [Border], trials: [Trials]) -> Int {
     height = band.strip.height()
     gap = extent(band.reach.across - inner.across - height, band.reach.down - inner.down - height)
     expect [gap.across, gap.down].all(width => allowed.least <= width <= allowed.most)
-    corner = trials[index].corners.first_where(tried => tried.cut == band.cut)
-      else panic("every cut is tried")
+    corner = slow_choices(borders[index], trials[index]).first_where(it => it.cut == band.cut)
+      else panic("the band has a corner that it may have")
     total += gap_penalty(gap, allowed.least, index == 0)
     total += trials[index].penalty(corner, fitted.opening.with_border(band.reach))
     inner = band.reach
@@ -126,6 +180,18 @@ test "a corner has no isolated stitch if any cut would stitch one like that" (
       if isolated_in_corner(other) == 0 { expect isolated_in_corner(fitted) == 0 }
     }
   }
+}
+
+test "a wish doesn't change how much cloth a frame needs" (
+  smalls: [SmallBorder; 2],
+  size: (Length, Length),
+) {
+  borders = smalls.map(small => small.border())
+  verse = extent(size.0, size.1)
+  needed = tightest_size(verse, borders.map(border => Border { ..border, corner: none }))
+  expect fit(verse, needed, borders).size() == needed
+  short = each(extent(needed.across - 1, 99), extent(99, needed.down - 1))
+  expect fit(verse, short, borders) fails ClothTooSmall { needed: needed }
 }
 
 // The claim that `fit` never panics leaves out its sums, so these tests try them at a plan's
