@@ -1,9 +1,10 @@
 // Reads the stitcher's plan: the verse, the cloth, the threads and the border strips. README.md
 // describes the format.
 import colors { Color }
+import ./corners { Wish }
 import ./fitting { Border, Gap }
 import ./frame { Extent }
-import ./strip { Strip, ThreadId }
+import ./strip { Direction, Strip, ThreadId }
 
 // `letter` stands for the thread in a strip's rows.
 pub data Thread { letter: Char, color: Color, name: Text }
@@ -27,6 +28,7 @@ type OpenBand {
   line: Int,
   name: Text,
   gap: Gap,
+  corner: (Int, Wish)?,  // with its line
   indent: Text? = none,  // the white space before each of its rows, once it has one
   rows: List<List<ThreadId?>> = [],
 }
@@ -38,7 +40,8 @@ type Reader {
   cloth: Extent? = none,
   threads: List<Thread> = [],
   borders: List<Border> = [],
-  next_gap: (Int, Gap)? = none,  // with its line
+  next_gap: (Int, Gap)? = none,      // with its line
+  next_corner: (Int, Wish)? = none,  // likewise
   band: OpenBand? = none,
 }
   claim if @verse is some(verse) { verse.across > 0 and verse.down > 0 }
@@ -117,6 +120,7 @@ fn Reader.read_setting(edit self, line: Str) {
     "cloth" => @cloth = read_extent(rest) else fail @bad_size("cloth 140 x 120")
     "thread" => @read_thread(rest)
     "gap" => @next_gap = (@line, read_gap(rest) else fail @mistake("expected gap 2, or gap 2-6"))
+    "corner" => @next_corner = (@line, read_corner(rest) else fail @bad_corner())
     "band" => @open_band(rest)
     else => fail @mistake("\"{word}\" isn't a setting. If it's a row of a band, indent it")
   }
@@ -130,12 +134,20 @@ fn Reader.has_read(self, word: Str) -> Bool {
     "verse" => @verse is not none
     "cloth" => @cloth is not none
     "gap" => @next_gap is not none
+    "corner" => @next_corner is not none
     else => false
   }
 }
 
 fn Reader.bad_size(self, example: Str) -> Mistake {
   @mistake("expected a size like \"{example}\", of 1 to 65,535 stitches each way")
+}
+
+fn Reader.bad_corner(self) -> Mistake {
+  @mistake(
+    "expected a column from 1 to the strip's width, then rightward, leftward or nothing, "
+      + "as in \"corner 16 rightward\""
+  )
 }
 
 // A u16 is over 100 meters of cloth, and keeps all the arithmetic on sizes far from overflowing.
@@ -152,6 +164,13 @@ fn read_gap(text: Str) -> Gap? {
   least = try read_stitches(first)
   most = try read_stitches(second else first)
   if least <= most { Gap { least, most } } else { none }
+}
+
+fn read_corner(text: Str) -> Wish? {
+  (number, way) = first_word(text)
+  column = try Size.of(try number.parse_digits(10) - 1)
+  if way.is_empty() { return Wish { column } }
+  Wish { column, direction: try Direction.from_name(way) }
 }
 
 fn Reader.read_thread(edit self, text: Str) {
@@ -175,7 +194,7 @@ fn Reader.open_band(edit self, name: Str) {
   @close_band()
   usual = if @borders.is_empty() { default_verse_gap } else { default_band_gap }
   gap = @next_gap.take().map(((_, given)) => given) else usual
-  @band = OpenBand { line: @line, name, gap }
+  @band = OpenBand { line: @line, name, gap, corner: @next_corner.take() }
 }
 
 fn Reader.read_row(edit self, line: Str) {
@@ -188,7 +207,10 @@ fn Reader.read_row(edit self, line: Str) {
     fail @mistake("indent this row exactly as the first row of its band. An empty square is a dot")
   }
 
-  row = line.trim().char_list().map(letter => @thread_of(letter))
+  letters = line.trim().char_list()
+  if @band is some(band) and band.rows.is_empty() { band.check_column(letters.size) }
+
+  row = letters.map(letter => @thread_of(letter))
   edit band = @band else panic("a band is open")
   if band.rows.first() is some(first) and first.size != row.size {
     message = "this row is {row.size} wide, but the first row of its band is {first.size}"
@@ -197,6 +219,15 @@ fn Reader.read_row(edit self, line: Str) {
 
   band.indent = indent
   band.rows.push(row)
+}
+
+// The corner's line is above the rows, so this is told before any mistake in them.
+fn OpenBand.check_column(self, width: Size) {
+  (line, wish) = @corner else return
+  if wish.column >= width {
+    message = "there's no column {wish.column + 1}, as the first row of its band is {width} wide"
+    fail Mistake { line, message }
+  }
 }
 
 fn Reader.thread_of(self, letter: Char) -> ThreadId? {
@@ -214,13 +245,21 @@ fn Reader.close_band(edit self) {
 
   name = if band.name.is_empty() { "Band {@borders.size + 1}" } else { band.name }
 
+  corner = band.corner.map(((_, wish)) => wish)
+
   // allow(slow-guard): it goes through the rows once for each band
-  @borders.push(Border { name, strip: Strip { rows: band.rows }, gap: band.gap })
+  @borders.push(Border { name, strip: Strip { rows: band.rows }, gap: band.gap, corner })
 }
 
 fn Reader.finish(edit self) -> Plan {
   @close_band()
-  if @next_gap is some((line, _)) { fail Mistake { line, message: "no band follows this gap" } }
+  unused = [
+    @next_gap.map(((line, _)) => (line, "gap")),
+    @next_corner.map(((line, _)) => (line, "corner")),
+  ]
+  if unused.filter_map(setting => setting).min() is some((line, word)) {
+    fail Mistake { line, message: "no band follows this {word}" }
+  }
 
   verse = @verse else fail missing("verse")
   cloth = @cloth else fail missing("cloth")

@@ -80,6 +80,56 @@ test "a mistake in a band is reported with its line" {
   expect_mistake(each("band", "band\n ..", "band\nband\n r"), 2, "no stitches")
 }
 
+test "a corner is for the next band only, before or after its gap" {
+  (words, wish) = each(
+    ("1", Wish { column: 0 }),
+    ("3 rightward", Wish { column: 2, direction: :rightward }),
+    ("\t02\tleftward ", Wish { column: 1, direction: :leftward }),
+  )
+  settings = each(
+    "gap 2\ncorner {words}",
+    "corner {words}\ngap 2",
+    "corner {words}\n# A comment.\nthread g green\ngap 2",
+  )
+  band = "band\n rrr\n"
+  plan = parse("verse 1x1\ncloth 9x9\nthread r red\n{band}{settings}\n{band}{band}")
+  expect plan.borders.map(border => border.corner) == [none, wish, none]
+  expect plan.borders.map(border => border.gap.most) == [12, 2, 5]
+}
+
+test "a corner needs a column that counts from 1, and nothing else but a direction" {
+  column = each("", "0", "-1", "+1", "1.0", "1-2", "one", "1rightward", "9".repeat(30))
+  expect_mistake("corner {column}{each("", " leftward")}\nband\n rr", 2, "expected a column")
+  for rest in ["right", "Rightward", "2", "leftward rightward", "leftward # stem"] {
+    expect_mistake("corner 1 {rest}\nband\n rr", 2, "rightward, leftward or nothing")
+  }
+}
+
+test "a column beyond the strip is told at its own line, before any mistake below it" {
+  column = each(3, 65_536, 999_999_999_999)
+  expect_mistake(
+    "corner {column}\ngap 1\nband\n {each("rr", "rq", "rr\n r", "rr\n  rr", "rr\ngap")}",
+    2,
+    "there's no column {column}, as the first row of its band is 2 wide",
+  )
+  expect_mistake("corner 2\nband\n rr\n r", 5, "this row is 1 wide")
+}
+
+test "a corner's column is counted in squares, however long the strip" {
+  head = "verse 1x1\ncloth 9x9\nthread ♥ red\n"
+  expect parse("{head}corner 3\nband\n ♥♥  ") fails Mistake { line: 4, .. }
+  expect parse("{head}corner 70000\nband\n {"♥".repeat(70_000)}").borders[0].corner
+    == Wish { column: 69_999 }
+}
+
+test "a corner needs a band of its own" {
+  expect_mistake("corner 1\ngap 1\ncorner 1\nband\n r", 4, "corner is given twice")
+  expect_mistake("band\n r\ncorner 1", 4, "no band follows this corner")
+  expect_mistake("corner 1\ngap 1", 2, "no band follows this corner")
+  expect_mistake("gap 1\ncorner 1", 2, "no band follows this gap")
+  expect_mistake("band\n r\ncorner 1\n r", 5, "has to follow a band")
+}
+
 test "a plan needs a verse, a cloth and a band" {
   expect_mistake("cloth 9x9\nband\n r", none, "no verse")
   expect_mistake("verse 1x1\nband\n r", none, "no cloth")
