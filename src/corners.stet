@@ -149,3 +149,16 @@ pub fn Trials.best(self, size: Extent, wish: Wish? = none) -> Corner {
   @corners.min_by(corner => (corner.rank(wish), @penalty(corner, size)))
     else panic("a strip has at least one column")
 }
+
+// Returns the nearest cut with no isolated stitch, if `best` would take such a cut over the wish.
+pub fn overruling(strip: Strip, wish: Wish) -> Cut? {
+  // Trying every cut is slow on a long strip, and most wishes don't need it.
+  judge = Judge(strip)
+  for direction in Direction.all {
+    cut = Cut { column: wish.column, direction }
+    if wish.allows(cut) and judge.flaws(:corner(cut)).isolated == 0 { return none }
+  }
+
+  others = try_all(strip).corners.filter(corner => corner.flaws.isolated == 0)
+  others.min_by(corner => (corner.cut.column - wish.column).abs())?.cut
+}

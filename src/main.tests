@@ -443,3 +443,23 @@ test "a frame needs as much cloth with a corner line as without" with scenarios 
       == refusal(1, "the frame needs at least 34 × 28 stitches, but the cloth has 33 × 28")
   })
 }
+
+test "a corner may have a stray, but no isolated stitch that can be avoided" with scenarios {
+  with_tool(() => {
+    head = "{roomy}thread r red\nthread g green\n"
+    bar = "band\n .....\n rrr..\n .....\n"
+    expect_refused(
+      "{head}corner 2 rightward\n{bar}",
+      "line 5: this corner would have an isolated stitch. "
+        + "The nearest with none is \"corner 1 rightward\"",
+    )
+
+    // The same cut leaves a stray that touches the green line.
+    lined = run_command("", input: "{head}corner 2 rightward\nband\n ggggg\n rrr..\n .....\n")
+    expect lined.stdout.contains("column 2, reading rightward; 1 stray stitch, 1 broken motif<")
+
+    // Every corner of this strip has a free dot.
+    dotted = run_command("", input: "{head}corner 2 leftward\nband\n r.\n ..\n .r\n")
+    expect dotted.stdout.contains("column 2, reading leftward; 1 isolated stitch, 1 broken motif<")
+  })
+}

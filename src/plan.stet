@@ -245,10 +245,18 @@ fn Reader.close_band(edit self) {
 
   name = if band.name.is_empty() { "Band {@borders.size + 1}" } else { band.name }
 
-  corner = band.corner.map(((_, wish)) => wish)
-
   // allow(slow-guard): it goes through the rows once for each band
-  @borders.push(Border { name, strip: Strip { rows: band.rows }, gap: band.gap, corner })
+  strip = Strip { rows: band.rows }
+  corner = band.corner.map(((line, wish)) => usable_wish(line, wish, strip))
+  @borders.push(Border { name, strip, gap: band.gap, corner })
+}
+
+// Rule 4 in NOTES.md outranks a wish. The stitcher is told so, and not just given another corner.
+fn usable_wish(line: Int, wish: Wish, strip: Strip) -> Wish {
+  other = corners.overruling(strip, wish) else return wish
+  message = "this corner would have an isolated stitch. "
+    + "The nearest with none is \"corner {other.column + 1} {other.direction}\""
+  fail Mistake { line, message }
 }
 
 fn Reader.finish(edit self) -> Plan {

@@ -1,4 +1,6 @@
-import ./sketch { SmallStrip, letter_of, strip_of }
+import ./frame { Frame }
+import ./sketch { SmallStrip, isolated_in_corner, letter_of, strip_of }
+import ./strip { Cut }
 
 const example = """
   # A comment.
@@ -128,6 +130,50 @@ test "a corner needs a band of its own" {
   expect_mistake("corner 1\ngap 1", 2, "no band follows this corner")
   expect_mistake("gap 1\ncorner 1", 2, "no band follows this gap")
   expect_mistake("band\n r\ncorner 1\n r", 5, "has to follow a band")
+}
+
+// Returns the number of isolated stitches in a corner that's really stitched at this cut.
+fn isolated_at(strip: Strip, column: Int, direction: Direction) -> Int {
+  verse = Extent { across: 3, down: 3 }
+  var stitched = Frame.new(verse, verse)
+  stitched.add(strip, Cut { column, direction }, verse)
+  isolated_in_corner(stitched)
+}
+
+test "a corner is granted, unless it has an isolated stitch that another would avoid" (
+  small: SmallStrip,
+  direction: Direction?,
+) {
+  strip = small.strip()
+  rows = strip.rows.map(row => " {row.map(square => letter_of(square)).join("")}\n").join("")
+  if strip.rows.all(row => row.all(square => square is none)) { return }
+
+  var sound = List<Cut>()
+  for column in 0..strip.period() {
+    for way in Direction.all {
+      if isolated_at(strip, column, way) == 0 { sound.push(Cut { column, direction: way }) }
+    }
+  }
+
+  for column in 0..strip.period() {
+    setting = "corner {column + 1} {direction?.name else ""}"
+    text = "verse 3x3\ncloth 99x99\nthread a red\nthread b green\n{setting}\nband\n{rows}"
+    asked =
+      sound.filter(cut => cut.column == column and cut.direction == (direction else cut.direction))
+    plan = parse(text) catch mistake {
+      expect mistake.line == 5 and asked.is_empty()
+      expect sound.any(cut => {
+        mistake.message.ends_with("\"corner {cut.column + 1} {cut.direction}\"")
+          and sound.all(other => (other.column - column).abs() >= (cut.column - column).abs())
+      })
+
+      continue
+    }
+
+    cut = fitting.fit(plan.verse, plan.cloth, plan.borders).bands[0].cut
+    expect cut.column == column and cut.direction == (direction else cut.direction)
+    expect sound.is_empty() or asked.has(cut)
+  }
 }
 
 test "a plan needs a verse, a cloth and a band" {
