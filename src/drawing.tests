@@ -1,7 +1,11 @@
 // These tests read the finished SVG back, and check the rules on what a stitcher would see.
+import ./corners { Wish }
+import ./cover
 import ./fitting { Border, Gap }
+import ./paging
 import ./reading { between, number }
 import ./sketch { SmallStrip }
+import ./strip { Direction }
 
 // Returns the name of the symbol on each square of the grid that has one.
 fn symbols_on(svg: Str) -> Map<(Int, Int), Text> {
@@ -91,6 +95,60 @@ test "the chart is mirrored, clear of the verse, and agrees with its key" (
   for y in 0..height {
     for x in 0..width {
       expect charted.get((x, y)) == fitted.thread_at(x - left, y - top).map(id => "#t{id}")
+    }
+  }
+}
+
+// Returns the column and the direction that each band's notes name, from the verse outward.
+fn noted_corners(svg: Str) -> List<(Int, Text)> {
+  svg.split_text(">Corners: mirrored at column ").list()[1..].map(note => {
+    (note.cut(',').0.to_int() else panic("it's a column"), "{between(note, "reading ", ";")}")
+  })
+}
+
+test "the notes on the chart and the cover name the corners that are drawn" (
+  bands: [(SmallStrip, (u8, Direction?)?); 2],
+  across: Length,
+  down: Length,
+) {
+  given = Plan {
+    ..plan.parse(sample),
+    verse: Extent { across, down },
+    cloth: Extent { across: 40, down: 40 },
+    borders: bands.map(((small, wish)) => Border {
+      name: "",
+      strip: small.strip(),
+      gap: Gap { least: 1, most: 2 },
+      corner: wish.map(((at, direction)) => Wish { column: Int(at) % small.period, direction }),
+    }),
+  }
+
+  fitted = fitting.fit(given.verse, given.cloth, given.borders)
+  svg = draw(given, fitted)
+  noted = noted_corners(svg)
+  pages = paging.cut(fitted, paging.default_size, given.threads.size)
+  expect noted.size == 2
+  expect noted_corners(cover.draw(given, fitted, paging.default_size, pages)) == noted
+
+  // Stitches each corner's block from its note alone, and compares it with all four on the chart.
+  charted = symbols_on(svg)
+  size = fitted.size()
+  for index, (column, direction) in noted {
+    rows = given.borders[index].strip.rows
+    step = if direction == "leftward" { -1 } else { 1 }
+    left = fitted.reach.across - fitted.bands[index].reach.across
+    top = fitted.reach.down - fitted.bands[index].reach.down
+    expect 1 <= column <= rows[0].size and direction is "leftward" | "rightward"
+    for row, squares in rows {
+      for along in row..rows.size {
+        symbol = squares[(column - 1 + step * along).floor_mod(squares.size)].map(id => "#t{id}")
+        for (x, y) in [(left + along, top + row), (left + row, top + along)] {
+          (far_x, far_y) = (size.across - 1 - x, size.down - 1 - y)
+          expect [(x, y), (far_x, y), (x, far_y), (far_x, far_y)].all(
+            at => charted.get(at) == symbol
+          )
+        }
+      }
     }
   }
 }
