@@ -25,6 +25,24 @@ fn Wish.allows(self, cut: Cut) -> Bool {
   cut.column == @column and (@direction is none or @direction == cut.direction)
 }
 
+// Whether `cut` is one that was asked for. Claims use this in place of `allows`.
+pub spec fn Wish.is_met_by(self, cut: Cut) -> Bool {
+  match @direction {
+    some(direction) => cut == Cut { column: @column, direction }
+    none => cut.column == @column
+  }
+}
+
+// Whether the strip has that column, and rule 4 in NOTES.md leaves a way to mirror it there.
+pub spec fn Wish.can_be_met(self, strip: Strip) -> Bool {
+  rightward = Cut { column: @column, direction: :rightward }
+  leftward = Cut { column: @column, direction: :leftward }
+  @column < strip.rows[0].size
+    and ((@is_met_by(rightward) and not has_isolated(strip, rightward))
+      or (@is_met_by(leftward) and not has_isolated(strip, leftward))
+      or every cut: Cut { has_isolated(strip, cut) })
+}
+
 // Whether the flaws that decide a corner's rank are really those of this cut.
 spec fn describes(flaws: Flaws, strip: Strip, cut: Cut) -> Bool {
   (flaws.isolated > 0) == has_isolated(strip, cut) and (flaws.strays > 0) == has_strays(strip, cut)
@@ -116,12 +134,44 @@ pub spec fn is_preferred(strip: Strip, cut: Cut) -> Bool {
   }
 }
 
+// Whether `cut` meets the wish, and has no strays unless the other direction isn't wanted, has them
+// too or has an isolated stitch.
+pub spec fn is_granted(strip: Strip, wish: Wish, cut: Cut) -> Bool {
+  other = Cut { ..cut, direction: if cut.direction is :rightward { :leftward } else { :rightward } }
+  wish.is_met_by(cut)
+    and if wish.is_met_by(other) and has_isolated(strip, other) == has_isolated(strip, cut) {
+      has_strays(strip, other) or not has_strays(strip, cut)
+    }
+}
+
+// Whether `cut` makes a corner with no isolated stitch, or else no cut of the strip does.
+pub spec fn avoids_isolation(strip: Strip, cut: Cut) -> Bool {
+  not has_isolated(strip, cut) or every other: Cut { has_isolated(strip, other) }
+}
+
 // Any cut at all, in any repeat, has the flaws of one that was tried.
 proof fn Trials.was_tried(self, cut: Cut) {
   claim any corner in @corners { describes(corner.flaws, @strip, cut) }
 
   first = Cut { ..cut, column: cut.column.floor_mod(@strip.rows[0].size) }
   isolation.cuts_repeat(@strip, cut, first)
+}
+
+proof fn Trials.least_rank_grants(self, asked: Wish?, chosen: Corner) {
+  require @corners.has(chosen)
+  require every other in @corners { chosen.rank(asked) <= other.rank(asked) }
+
+  claim if asked is some(wish) and wish.can_be_met(@strip) { is_granted(@strip, wish, chosen.cut) }
+
+  wish = asked else return
+  if not wish.can_be_met(@strip) { return }
+  prove describes(chosen.flaws, @strip, chosen.cut)
+  prove has_cut(@corners, wish.column, :rightward) and has_cut(@corners, wish.column, :leftward)
+  prove any corner in @corners {
+    wish.is_met_by(corner.cut) and (corner.flaws.isolated == 0 or chosen.flaws.isolated > 0)
+  }
+
+  prove wish.is_met_by(chosen.cut)
 }
 
 // Returns the best corner for a band whose outer edge has this size.
@@ -138,7 +188,11 @@ pub fn Trials.best(self, size: Extent, wish: Wish? = none) -> Corner {
     }
   }
 
+  claim avoids_isolation(@strip, result.cut)
   claim if wish is none { is_preferred(@strip, result.cut) }
+  claim if wish is some(wanted) and wanted.can_be_met(@strip) {
+    is_granted(@strip, wanted, result.cut)
+  }
 
   prove every cut: Cut {
     any corner in @corners { describes(corner.flaws, @strip, cut) }
@@ -146,12 +200,17 @@ pub fn Trials.best(self, size: Extent, wish: Wish? = none) -> Corner {
     @was_tried(cut)
   }
 
-  @corners.min_by(corner => (corner.rank(wish), @penalty(corner, size)))
+  chosen = @corners.min_by(corner => (corner.rank(wish), @penalty(corner, size)))
     else panic("a strip has at least one column")
+  proof @least_rank_grants(wish, chosen)
+  chosen
 }
 
 // Returns the nearest cut with no isolated stitch, if `best` would take such a cut over the wish.
 pub fn overruling(strip: Strip, wish: Wish) -> Cut? {
+  claim if wish.column < strip.rows[0].size { (result is none) == wish.can_be_met(strip) }
+  claim if result is some(cut) { not has_isolated(strip, cut) }
+
   // Trying every cut is slow on a long strip, and most wishes don't need it.
   judge = Judge(strip)
   for direction in Direction.all {
@@ -159,6 +218,13 @@ pub fn overruling(strip: Strip, wish: Wish) -> Cut? {
     if wish.allows(cut) and judge.flaws(:corner(cut)).isolated == 0 { return none }
   }
 
-  others = try_all(strip).corners.filter(corner => corner.flaws.isolated == 0)
+  trials = try_all(strip)
+  prove every cut: Cut {
+    any corner in trials.corners { describes(corner.flaws, strip, cut) }
+  } by {
+    trials.was_tried(cut)
+  }
+
+  others = trials.corners.filter(corner => corner.flaws.isolated == 0)
   others.min_by(corner => (corner.cut.column - wish.column).abs())?.cut
 }

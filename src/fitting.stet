@@ -114,6 +114,11 @@ fn thickness(borders: [Border]) -> Size {
 pub fn fit(verse: Extent, cloth: Extent, borders: [Border]) -> Frame {
   spec all_bands = borders.sum(border => border.gap.least + border.strip.rows.size)
   claim fails == (2 * all_bands > min(cloth.across - verse.across, cloth.down - verse.down))
+  claim if fails ClothTooSmall(refusal) {
+    refusal.needed.across == verse.across + 2 * all_bands
+      and refusal.needed.down == verse.down + 2 * all_bands
+  }
+
   claim if succeeds { result.verse == verse and result.size().fits_in(cloth) }
 
   // The same without the code's helpers, in the terms that bound the chart's stitches.
@@ -131,6 +136,19 @@ pub fn fit(verse: Extent, cloth: Extent, borders: [Border]) -> Frame {
   claim if succeeds {
     every index, band in result.bands {
       if borders[index].corner is none { corners.is_preferred(band.strip, band.cut) }
+    }
+  }
+
+  // No wish can bring an isolated stitch that another cut would avoid. Any other wish is granted.
+  claim if succeeds {
+    every band in result.bands { corners.avoids_isolation(band.strip, band.cut) }
+  }
+
+  claim if succeeds {
+    every index, band in result.bands {
+      if borders[index].corner is some(wish) and wish.can_be_met(band.strip) {
+        corners.is_granted(band.strip, wish, band.cut)
+      }
     }
   }
 

@@ -47,6 +47,14 @@ type Reader {
   claim if @verse is some(verse) { verse.across > 0 and verse.down > 0 }
   claim every border in @borders { has_threads(border.strip.rows, @threads.size) }
   claim if @band is some(band) { has_threads(band.rows, @threads.size) }
+  claim every border in @borders { has_usable_corner(border) }
+  claim if @band is some(band) and band.corner is some((_, wish)) and band.rows.size > 0 {
+    wish.column < band.rows[0].size
+  }
+
+spec fn has_usable_corner(border: Border) -> Bool {
+  if border.corner is some(wish) { wish.can_be_met(border.strip) }
+}
 
 // Whether every stitch is in one of the first `count` threads.
 spec fn has_threads(rows: [List<ThreadId?>], count: Int) -> Bool {
@@ -64,6 +72,11 @@ pub fn parse(text: Str) -> Plan {
   // So the key has a place for every stitch.
   claim if succeeds {
     every border in result.borders { has_threads(border.strip.rows, result.threads.size) }
+  }
+
+  // So every corner that's asked for is granted, and none is quietly swapped for another.
+  claim if succeeds {
+    every border in result.borders { has_usable_corner(border) }
   }
 
   var reader = Reader {}
