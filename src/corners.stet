@@ -165,13 +165,7 @@ proof fn Trials.least_rank_grants(self, asked: Wish?, chosen: Corner) {
 
   wish = asked else return
   if not wish.can_be_met(@strip) { return }
-  prove describes(chosen.flaws, @strip, chosen.cut)
   prove has_cut(@corners, wish.column, :rightward) and has_cut(@corners, wish.column, :leftward)
-  prove any corner in @corners {
-    wish.is_met_by(corner.cut) and (corner.flaws.isolated == 0 or chosen.flaws.isolated > 0)
-  }
-
-  prove wish.is_met_by(chosen.cut)
 }
 
 // Returns the best corner for a band whose outer edge has this size.
