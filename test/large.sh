@@ -22,10 +22,11 @@ check() {
   fi
 }
 
-# Writes a plan with a verse of size $1, and $2 bands that each allow the gap $3.
+# Writes a plan with a verse of size $1, and $2 bands that each allow the gap $3. Each may have
+# another setting, $4.
 write_plan() {
   printf '%s\nverse %s\n' "$head" "$1" > plan
-  for _ in $(seq "$2"); do printf 'gap %s\n%s\n' "$3" "$band" >> plan; done
+  for _ in $(seq "$2"); do printf 'gap %s\n%s\n%s\n' "$3" "${4-}" "$band" >> plan; done
 }
 
 write_plan '65500 x 65500' 1 3-12
@@ -36,6 +37,10 @@ check 'the widest gaps'
 
 write_plan '60 x 40' 100 1-5
 check 'a hundred bands'
+
+write_plan '60 x 40' 100 1-5 'corner 4'
+check 'a hundred chosen corners'
+[ "$(grep -c 'Corners: mirrored at column 4,' chart.svg)" = 100 ]
 
 # A strip of noise, 60 rows by 120 columns.
 write_plan '300 x 200' 0 0
