@@ -46,6 +46,7 @@ band Rule
 | `thread C COLOR NAME` | The character C stands for this thread in the bands below. COLOR is a hex color or a CSS name. NAME is optional. |
 | `band NAME` | A strip, as indented rows that show one repeat. `.` is an empty square, and the top row faces outward. List the bands from the verse outward. NAME is optional. |
 | `gap N` or `gap N-M` | The bare cloth allowed inside the next band. It's 3-12 around the verse and 1-5 between bands, unless you say. More leeway gives better joins. |
+| `corner N`, `corner N rightward` or `corner N leftward` | The column at which the next band is mirrored, and the way that its strip reads from there. Optional. See below. |
 | `# …` | A comment, if it isn't indented. |
 
 A slip in a band's rows is a mistake in the plan, and the first mistake from the top is told with its
@@ -61,6 +62,26 @@ line's number:
 
 That check has a limit. An unindented row that starts with `#` is taken for a comment if it also has an
 unknown character, as `#.q.` may, or follows a setting. It's then left out with no warning.
+
+## Choosing a corner
+
+In examples/wedding.txt, the strawberry vine turns each corner with a knot of green. For a single stem,
+add a line above its band:
+
+    corner 16 rightward
+    band Carnations and strawberries
+
+Columns count from 1, as in the chart's notes. With `corner 16` alone, the program picks the better
+direction. The line is for the next band only, and may come before or after its `gap`. You get that
+corner even if it breaks a motif or leaves a stray. The gaps are chosen to suit it, within their ranges,
+so the frame may come out another size, but the least cloth that it needs stays the same.
+
+A `corner` line is a mistake in the plan, and is told with its number, if:
+- its column isn't a whole number from 1 to the strip's width, or anything follows that but `rightward`
+  or `leftward`
+- it's the second for one band, or no band follows it
+- the corner would have an isolated stitch, which touches no other, and the strip has a corner with
+  none. The message names the nearest one.
 
 ## Pages to stitch from
 
@@ -93,18 +114,21 @@ The first of these failures is told:
 3. More than 999 pages exits with 2.
 4. A FOLDER that isn't empty, or sheets that can't be written, exit with 3.
 
+If something fails once the whole set is in place, such as printing the list, the set is kept. The
+program exits with 3, and says that the pages were saved.
+
 The finished folder takes an empty FOLDER's place. So if your shell is in it, run `cd .` to see the
 pages. If it can't be replaced, like the top of a USB stick, name a new folder inside it.
 
 ## How it chooses
 
 Each strip is mirrored on the diagonal at the corners, and again at the middle of each side. Every
-column is tried as the corner, reading both ways. A corner with no isolated stitches always wins, and
-then one with no strays, which are stitches cut off from the rest of their thread. After that it
-weighs broken motifs, kinks in running lines, bare corners, seams at the middles, and wide or uneven
-gaps, for all the bands together. The notes under the chart say what it chose, and count the seams,
-isolated and stray stitches and broken motifs that are left. They don't tell of kinks or bare corners,
-so look at a join even if it's called clean.
+column is tried as the corner, reading both ways. A corner with no isolated stitches always wins, then
+one that a `corner` line asks for, and then one with no strays, which are stitches cut off from the rest
+of their thread. After that it weighs broken motifs, kinks in running lines, bare corners, seams at the
+middles, and wide or uneven gaps, for all the bands together. The notes under the chart say what it
+chose, and count the seams, isolated and stray stitches and broken motifs that are left. They don't tell
+of kinks or bare corners, so look at a join even if it's called clean.
 
 ## What's proved and what's tested
 
@@ -118,13 +142,16 @@ read, whenever the program finishes:
 - Each gap is in the range that the plan allows, on all four sides. The verse is at most half a stitch
   off center.
 - If any way to mirror a strip leaves no isolated stitch in the corner, its band gets such a corner.
-  Among corners that are alike in that, it gets one with no strays if there is one. This is about the
-  corner's square block, and not the middles of the sides.
+  Among corners that are alike in that, and that its `corner` line allows if it has one, it gets one
+  with no strays if there is one. This is about the corner's square block, and not the middles of the
+  sides.
+- A band with a `corner` line is mirrored at that column, and in that direction if one is given.
 - The total that's handed to the key for each thread is its number of stitches in the list.
 
-Also proved: fitting always ends, and a frame is refused exactly when it wouldn't fit with its
-narrowest gaps. Otherwise the search always ends with a layout, and never panics itself. That leaves
-out the helpers that add up sizes and score mirrors, which `fit` lists, and running out of memory.
+Also proved: fitting always ends, and a frame is refused exactly when it wouldn't fit with its narrowest
+gaps. Otherwise the search always ends with a layout, and never panics itself. That leaves out the
+helpers that add up sizes and score mirrors, which `fit` lists, and running out of memory. A refused
+frame needs just the cloth for those narrowest gaps, whatever its `corner` lines say.
 
 Proved of the pages, whenever a frame is cut into them:
 - Every stitch in that list is owned by exactly one page. The pages are in reading order, and there are
@@ -137,16 +164,19 @@ Proved of the pages, whenever a frame is cut into them:
 Only tested:
 - Reading the plan. Plans are written out and read back, and damaged ones are tried. So are rows with
   mixed or missing indentation, which must come back as drawn or be refused at the first slip. All
-  that's proved is that the verse isn't empty, that the bands only use the plan's threads, and that
-  reading a line that starts with `#` and a space never fails and changes nothing.
+  that's proved is that the verse isn't empty, that the bands only use the plan's threads, that each
+  corner that's accepted can be granted, and that reading a line that starts with `#` and a space never
+  fails and changes nothing.
 - That those helpers don't panic, and nor does drawing. Tests fit the largest verse, cloth and
   gaps. They also draw the largest verse, 100 bands, and a strip of 60 by 120.
 - The exact number of isolated and stray stitches, the flaws at the middles of the sides, and broken
   motifs, kinks and bareness. These decide the penalties, and the notes tell some of them.
-- That the search finds the best gaps, against trying them all on small plans.
+- That the search finds the best gaps and directions, against trying them all on small plans.
+- That the notes on the chart and the cover name each band's real corners. Tests stitch a corner from
+  its note alone, and compare it with all four on the chart.
 - Writing the list and the totals as SVG. Tests read the finished chart back, with up to 45 threads.
   They check each square, each symbol's color, name and total, the mirroring and the grid's numbers.
-- The exit codes, the size that a refusal names, and that a chart is saved whole or not at all, and
+- The exit codes, the words of a refusal, and that a chart is saved whole or not at all, and
   never by `-o` over the plan that was read.
 - Where the pages are cut, that empty ones are left out, and that 999 pages aren't refused.
 - Drawing the sheets and printing the list. Tests read the pages back and join them up into the chart.
