@@ -132,46 +132,49 @@ of kinks or bare corners, so look at a join even if it's called clean.
 
 ## What's proved and what's tested
 
-The chart is drawn from a list of stitches. These are proved of that list, for any plan as it was
-read, whenever the program finishes:
-- It has every stitch of every band, just once, and nothing else. Each band is its own strip, in the
+The program reads your plan, works out a list of stitches, and draws the chart or the pages from it. The
+proofs cover the middle step. Reading and drawing are only tested, so a proof takes the plan as the
+program understood it, and doesn't say what ends up on paper.
+
+Proved of the stitches, whenever a frame is made:
+- Every stitch of every band is listed just once, and nothing else is. Each band is its own strip, in the
   plan's order, mirrored at the corners and at the middle of each side.
 - Opposite sides mirror each other, stitch for stitch.
 - No stitch is on the verse, and no square belongs to two bands.
 - The frame is no larger than the cloth, and no stitch is outside the frame.
 - Each gap is in the range that the plan allows, on all four sides. The verse is at most half a stitch
   off center.
-- If any way to mirror a strip leaves no isolated stitch in the corner, its band gets such a corner.
-  Among corners that are alike in that, and that its `corner` line allows if it has one, it gets one
-  with no strays if there is one. This is about the corner's square block, and not the middles of the
-  sides.
 - A band with a `corner` line is mirrored at that column, and in that direction if one is given.
-- The total that's handed to the key for each thread is its number of stitches in the list.
+- If a strip has a corner with no isolated stitch, its band gets such a corner. This rule and the next
+  cover the square block where two sides meet, and not the middles of the sides.
+- A corner only has strays if every corner without them would bring an isolated stitch, or go against
+  the band's `corner` line.
+- The total that's worked out for each thread is its number of stitches.
 
-Also proved: fitting always ends, and a frame is refused exactly when it wouldn't fit with its narrowest
-gaps. Otherwise the search always ends with a layout, and never panics itself. That leaves out the
-helpers that add up sizes and score mirrors, which `fit` lists, and running out of memory. A refused
-frame needs just the cloth for those narrowest gaps, whatever its `corner` lines say.
+Proved of fitting the frame:
+- A frame is refused for lack of cloth exactly when it wouldn't fit with its narrowest gaps. The cloth
+  that it then asks for is just enough for those gaps, whatever its `corner` lines say.
+- The search for gaps and corners always ends, and finds a frame if one fits, unless it runs out of
+  memory or crashes in adding up sizes or scoring a mirror.
 
 Proved of the pages, whenever a frame is cut into them:
-- Every stitch in that list is owned by exactly one page. The pages are in reading order, and there are
-  at most 999.
+- Every stitch is owned by exactly one page. The pages are in reading order, and there are at most 999.
 - A page's count for each thread is the number of those stitches that it owns, and the pages' counts
   add up to the whole chart's totals.
-- The pages that are handed on to be saved and listed are those of the fitted frame. They're only written
-  by the standard library's call that saves a whole folder, which is never told to replace a full one.
+- The pages that go on to be saved and listed are those of the fitted frame. Saving asks Stet's library
+  for one whole folder, and never asks it to replace a folder that has anything in it.
 
 Only tested:
-- Reading the plan. Plans are written out and read back, and damaged ones are tried. So are rows with
-  mixed or missing indentation, which must come back as drawn or be refused at the first slip. All
-  that's proved is that the verse isn't empty, that the bands only use the plan's threads, that each
-  corner that's accepted can be granted, and that reading a line that starts with `#` and a space never
-  fails and changes nothing.
-- That those helpers don't panic, and nor does drawing. Tests fit the largest verse, cloth and
-  gaps. They also draw the largest verse, 100 bands, and a strip of 60 by 120.
+- Reading the plan, including its `corner` lines. Plans are written out and read back, and damaged ones
+  are tried. So are rows with mixed or missing indentation, which must come back as drawn or be refused
+  at the first slip. All that's proved is that the verse isn't empty, that the bands only use the plan's
+  threads, that each corner that's accepted can be granted, and that a line that starts with `#` and a
+  space is ignored.
+- That the program doesn't crash in adding up sizes, scoring mirrors, cutting pages or drawing. Tests fit
+  the largest verse, cloth and gaps. They also draw the largest verse, 100 bands, and a strip of 60 by 120.
 - The exact number of isolated and stray stitches, the flaws at the middles of the sides, and broken
   motifs, kinks and bareness. These decide the penalties, and the notes tell some of them.
-- That the search finds the best gaps and directions, against trying them all on small plans.
+- That the search finds the best gaps and directions. Tests compare it with trying them all, on small plans.
 - That the notes on the chart and the cover name each band's real corners. Tests stitch a corner from
   its note alone, and compare it with all four on the chart.
 - Writing the list and the totals as SVG. Tests read the finished chart back, with up to 45 threads.
