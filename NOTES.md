@@ -1,7 +1,7 @@
 # Notes
 
 ## Open questions about the spec
-- **May a `corner` line give a corner with an isolated stitch?** The ticket puts up with a broken motif or a stray, but doesn't name rule 4. So we keep that rule: if the corner that's asked for would have an isolated stitch, and the strip has a corner with none, the line is refused with exit 2, and the message names the nearest corner that would do. That includes a stray that touches nothing at all.
+None.
 
 ## Rules that must always hold
 1. The left side mirrors the right, and the top mirrors the bottom, stitch for stitch.
@@ -25,7 +25,8 @@
 - The verse may be half a stitch off center, with a spare column to its right or row below it, if that suits the strips. That line counts toward the first gap, so a gap that's one number centers the verse exactly. The chart's notes say when there's a spare line.
 - Bands are never dropped or reordered to make a frame fit.
 - A corner is the square block where two sides meet. A free dot that the strip itself draws counts as isolated there too.
-- With no direction on a `corner` line, the better one is judged as any corner is, together with the gaps. A tie goes to rightward.
+- With no direction on a `corner` line, the better one is judged as any corner is, together with the gaps. A tie goes to rightward only for the same gaps. Between different frames that score alike, the one that the search for gaps lists first is kept, whichever way it reads.
+- A `corner` line may not give an isolated stitch that another corner would avoid, even a stray that touches nothing at all. It's refused with exit 2, and the message names the nearest corner that would do.
 - A `corner` line's column is checked against its band's first row. Isolated stitches are looked for once the band has ended, so a mistake in its rows, or in the line that ends it, is told first.
 - A motif is a group of touching stitches of one thread that doesn't run on into its own next repeat. It's broken if a mirror changes its shape, by cutting it or joining it to its reflection.
 - The middle of a side is judged as if its corners were far away. So on a very short side, the notes may tell of a seam or a flaw there that can't be seen.

@@ -54,6 +54,16 @@ test "a wish with no direction gets the better one, or rightward if they tie" {
   expect fit(extent(9, 9), extent(99, 99), [border]).bands[0].cut == Cut { column, direction }
 }
 
+test "between different frames that score alike, rightward doesn't have to win" {
+  (direction, size, way) = each<(Direction?, Extent, Direction)>(
+    (none, extent(47, 33), :leftward),
+    (:rightward, extent(46, 32), :rightward),
+  )
+  border = Border { ..border_of("a.aaa.a", 3, 12), corner: Wish { column: 5, direction } }
+  fitted = fit(extent(36, 23), extent(200, 200), [border])
+  expect fitted.size() == size and fitted.bands[0].cut.direction == way
+}
+
 type Few = Int where 0 <= it <= 2
 type Length = Int where 1 <= it <= 8
 
