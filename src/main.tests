@@ -463,3 +463,43 @@ test "a corner may have a stray, but no isolated stitch that can be avoided" wit
     expect dotted.stdout.contains("column 2, reading leftward; 1 isolated stitch, 1 broken motif<")
   })
 }
+
+const flowers = "verse 36 x 24\ncloth 80 x 80\nthread r red\nthread g green\nthread b blue\n"
+  + "band\n  rr..........gg..........bb..........\n"
+
+test "a flower that no side reaches is told of, in the notes and on standard error" with scenarios {
+  with_tool(() => {
+    words = "Strip's stitches left out: 2 of 6"
+    warned = CommandResult { stderr: "framefit: Band 1: {words}\n" }
+    expect run_command("-o chart.svg", input: flowers) == warned
+    chart = read_file("chart.svg") else panic("it was saved")
+    expect not chart.contains(">blue<") and chart.contains(">{words}</text>\n</g>")
+    expect run_command("", input: flowers) == CommandResult { ..warned, stdout: chart }
+  })
+}
+
+test "pages tell of the stitches that are left out, even if that's all of them" with scenarios {
+  with_tool(() => {
+    (input, stdout, name, counts) = each(
+      (
+        "verse 14 x 20\ncloth 80 x 80\nthread r red\nthread g green\nthread b blue\n"
+          + "gap 1\nband Rule\n  g\ngap 1\ncorner 1 rightward\nband Blocks\n"
+          + "  gggggggggggggggg\n  rr......bb......\n  rr......bb......\n",
+        "page 1: columns 1-26, rows 1-32: r 4, g 192, b 32\n1 page: r 4, g 192, b 32\n",
+        "Blocks",
+        "3 of 24",
+      ),
+      (
+        "{roomy}thread r red\ngap 3\ncorner 2 rightward\nband Dot\n  r{".".repeat(29)}\n",
+        "0 pages:\n",
+        "Dot",
+        "1 of 1",
+      ),
+    )
+    words = "Strip's stitches left out: {counts}"
+    expect run_command("--pages out", input)
+      == CommandResult { stdout, stderr: "framefit: {name}: {words}\n" }
+    cover = read_file("out/cover.svg") else panic("it was saved")
+    expect cover.count("left out") == 1 and cover.contains(">{words}</text>\n</g>")
+  })
+}
