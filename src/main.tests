@@ -4,6 +4,7 @@ import server/scenarios {
   CommandResult, check_all_or_nothing, check_concurrent, main_host, read_file, run_command,
   write_file,
 }
+import ./reading { between, tags }
 import ./sketch { read_and_fit, ring, two_rings }
 
 const small = "verse 3 x 1\ncloth 5 x 3\nthread r red\ngap 0\nband\n r\n"
@@ -501,5 +502,72 @@ test "pages tell of the stitches that are left out, even if that's all of them" 
       == CommandResult { stdout, stderr: "framefit: {name}: {words}\n" }
     cover = read_file("out/cover.svg") else panic("it was saved")
     expect cover.count("left out") == 1 and cover.contains(">{words}</text>\n</g>")
+  })
+}
+
+type Few = Int where 1 <= it <= 3
+type Length = Int where 1 <= it <= 24
+
+// Each of `rows` has a bit for each square, which is set if that square is empty.
+data LongBand { gap: Few, height: Few, period: Length, rows: [u32; 3] }
+
+// Writes a plan in which every stitch has a thread to itself, which is named after its band.
+// Returns how many each band has, too.
+fn plan_of_single_stitches(across: Int, down: Int, bands: [LongBand]) -> (Text, List<Int>) {
+  var text = "verse {across} x {down}\ncloth 99 x 99\n", drawn = List.filled(bands.size, 0)
+  for index, band in bands {
+    var rows = ""
+    for row in 0..band.height {
+      rows.add("\n ")
+      for column in 0..band.period {
+        if row + column > 0 and (band.rows[row] >> column) & 1 == 1 {
+          rows.add(".")
+          continue
+        }
+
+        letter = Char.of(u32(0x100 + drawn.sum())) else panic("that's a letter")
+        text.add("thread {letter} red Silk {index}\n")
+        rows.push_char(letter)
+        drawn[index] += 1
+      }
+    }
+
+    text.add("gap {band.gap - 1}-{band.gap}\nband Number {index}{rows}\n")
+  }
+
+  (text, drawn)
+}
+
+// Returns the fifth line of each band's notes, and expects no more than that.
+fn fifth_notes(svg: Str) -> List<Text?> {
+  between(svg, "from the verse outward<", "</g>").split_text(">Number ").list()[1..].map(band => {
+    lines = tags(band, "text x='16'")
+    expect lines.size is 4 | 5
+    lines.get(4).map(line => "{between(line, ">", "<")}")
+  })
+}
+
+test "each stitch that's drawn is on the chart, or else counted as left out" (
+  across: Length,
+  down: Length,
+  bands: [LongBand; 3],
+) with scenarios {
+  with_tool(() => {
+    (input, drawn) = plan_of_single_stitches(across, down, bands)
+    printed = run_command("", input)
+    var expected = List<Text?>(), warnings = ""
+    for index, count in drawn {
+      // The key only has the threads that are on the chart.
+      missing = count - printed.stdout.count(">Silk {index}<")
+      words = "Strip's stitches left out: {missing} of {count}"
+      expected.push(if missing > 0 { words } else { none })
+      if missing > 0 { warnings.add("framefit: Number {index}: {words}\n") }
+    }
+
+    expect printed.exit_code == 0 and printed.stderr == warnings
+    expect fifth_notes(printed.stdout) == expected
+    saved = run_command("--pages out", input)
+    expect saved.exit_code == 0 and saved.stderr == warnings
+    expect fifth_notes(read_file("out/cover.svg") else panic("it was saved")) == expected
   })
 }
