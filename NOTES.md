@@ -15,6 +15,7 @@ None.
 9. Saving pages never changes or removes a file that I already have, and I get the whole set or none of it.
 10. The notes, on the chart and on the cover, name the column and direction that each band's corners really have.
 11. A `corner` line never changes how much cloth a frame needs at least.
+12. If a stitch that I drew is nowhere in its band, the notes say so, with the right count.
 
 ## Other rules
 - An isolated stitch touches no other stitch of its band, not even diagonally. So the single yellow eye of a flower isn't isolated, but a free dot is.
@@ -32,6 +33,8 @@ None.
 - The middle of a side is judged as if its corners were far away. So on a very short side, the notes may tell of a seam or a flaw there that can't be seen.
 - A gap is widened by at most 32 stitches beyond its least, and the search keeps the best 5,000 layouts after each band. So with over seven bands, or very wide ranges, the gaps may not be the best possible.
 - Repeats are counted along a band's outer edge, corners included.
+- Left-out stitches are counted by their row and column as drawn. So a motif that's drawn twice in one strip counts if its second copy isn't reached. They have no say in which frame is chosen.
+- The warnings about left-out stitches come after the chart or the list of pages. They're also given if the pages were saved and something then failed, but not if nothing was written.
 - The first 16 threads get drawn symbols, and the rest get numbers. Unused threads aren't in the key.
 - A lone `#` and a space is a comment, even in a band where `#` is a thread. A lone `#` with no space is refused there.
 - An unindented row that starts with `#` is a comment if it has an unknown character, or follows a setting that ended its band.

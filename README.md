@@ -83,6 +83,27 @@ A `corner` line is a mistake in the plan, and is told with its number, if:
 - the corner would have an isolated stitch, which touches no other, and the strip has a corner with
   none. The message names the nearest one.
 
+## If part of a strip is left out
+
+Each side reads the strip from the corner, and turns round at its middle. So a band shows only as many
+columns as fit in half of its longest side, and its inner rows, which start further along the corner's
+diagonal, show fewer still. A side that's "44 long, or 1 repeat + 8" has 22 of the strip's 36 columns,
+there and back. The rest may hold a whole flower, a whole thread, or even every stitch of the band.
+
+A stitch is left out if none of its band's four sides shows its row and column of the strip, as you drew
+it. You still get the frame, and the exit is 0. But that band's notes, on the chart and the cover, end with
+
+    Strip's stitches left out: 2 of 6
+
+The same words go to standard error, after the band's name, once the chart or the pages are written.
+
+To get the whole strip, make the band's longest side at least twice the strip's width and height together:
+- Shorten the strip, by drawing its motifs closer together, and only one repeat of them.
+- Lengthen the sides, with a wider `gap`, such as `gap 14`, or by moving the band further out. Raise the
+  gap's least, since the program doesn't widen a gap to fit more of a strip in.
+
+Or choose which part is shown, with a `corner` line.
+
 ## Pages to stitch from
 
     tmp/main examples/wedding.txt --pages wedding

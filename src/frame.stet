@@ -1,7 +1,7 @@
 // The geometry of a frame: bands nested around the verse, and the stitch at each square.
 //
 // Squares are counted from the verse's top left one, so those above it or to its left are negative.
-import ./strip { Cut, Strip, ThreadId }
+import ./strip { Cell, Cut, Strip, ThreadId }
 
 // A distance in stitches, for each axis.
 pub data Extent { across: Size, down: Size }
@@ -132,6 +132,27 @@ pub fn Frame.thread_at(self, x: Int, y: Int) -> ThreadId? {
   }
 
   none
+}
+
+// Whether the strip's square at `row` and `column` of the repeat that was drawn is on any side.
+fn Band.reaches(self, opening: Extent, row: Size, column: Size) -> Bool {
+  // A row starts at the corner's diagonal, and turns round at the middle of the side.
+  along = row + (@cut.along(Cell { row, column }) - row).floor_mod(@strip.period())
+  size = opening.with_border(@reach)
+  2 * along < max(size.across, size.down)
+}
+
+// Returns how many of its strip's stitches are nowhere in the band at `index`.
+pub fn Frame.left_out(self, index: Size) -> Size {
+  band = @bands[index]
+  var count = 0
+  for row, squares in band.strip.rows {
+    for column, square in squares {
+      if square is not none and not band.reaches(@opening, row, column) { count += 1 }
+    }
+  }
+
+  count
 }
 
 pub proof fn opposite_sides_mirror(frame: Frame, x: Int, y: Int, far_x: Int, far_y: Int) {

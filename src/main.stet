@@ -8,6 +8,7 @@ import ./cover
 import ./drawing
 import ./fitting
 import ./frame { Frame }
+import ./notes
 import ./page_sheet
 import ./paging { Page, PageSize }
 import ./plan
@@ -26,7 +27,7 @@ Options is cli.Cli {
   plan as "PLAN", out as "-o --out", pages as "--pages FOLDER", page_size as "--page-size SIZE"
 }
 
-type Failure = no_room(Text) | bad_input(Text) | write_failed(Text)
+type Failure = no_room(Text) | bad_input(Text) | write_failed(Text) | failed_after_saving(Text)
 
 fn cannot_write(cause: io.Error) -> Failure { :write_failed("couldn't write the chart: {cause}") }
 
@@ -59,7 +60,9 @@ fn cannot_save(reason: Str) -> Failure { :write_failed("couldn't save the pages:
 fn explain_save(cause: error.Error, to: Path) -> Failure {
   // The disk can still fail after the whole set is in place, as it makes the new name durable.
   if cause.code == "other" and (io.exists("{to}/cover.svg") catch _ { false }) {
-    return :write_failed("the pages were saved, but may not survive a power cut: {cause.detail()}")
+    return :failed_after_saving(
+      "the pages were saved, but may not survive a power cut: {cause.detail()}"
+    )
   }
 
   // It's another user's folder, a broken link, or a folder that was filled after we looked.
@@ -128,7 +131,14 @@ fn save_pages(folder: Path, given: plan.Plan, fitted: Frame, size: PageSize) {
   }
 
   io.write_stdout(paging.list(pages, given.threads)) catch e {
-    fail Failure.write_failed("the pages were saved, but their list was lost: {e}")
+    fail Failure.failed_after_saving("the pages were saved, but their list was lost: {e}")
+  }
+}
+
+fn warn_of_left_out(given: plan.Plan, fitted: Frame) {
+  for index, border in given.borders {
+    words = notes.left_out(fitted, index) else continue
+    Log.line("framefit: {system.unquoted_line("{border.name}: {words}")}")
   }
 }
 
@@ -162,11 +172,16 @@ fn run(options: Options) {
   }
 
   if options.pages is some(folder) {
-    return save_pages(folder.path(), given, fitted, options.page_size else paging.default_size)
+    save_pages(folder.path(), given, fitted, options.page_size else paging.default_size) catch e {
+      if e is :failed_after_saving(_) { warn_of_left_out(given, fitted) }
+      fail e
+    }
+  } else {
+    svg = drawing.draw(given, fitted)
+    io.save_or_print(options.out?.path(), add => add(svg)) catch e { fail cannot_write(e) }
   }
 
-  svg = drawing.draw(given, fitted)
-  io.save_or_print(options.out?.path(), add => add(svg)) catch e { fail cannot_write(e) }
+  warn_of_left_out(given, fitted)
 }
 
 fn report(exit_code: u8, message: Str) -> u8 {
@@ -179,7 +194,7 @@ fn main() -> u8 {
     return match failure {
       :no_room(message) => report(1, message)
       :bad_input(message) => report(2, message)
-      :write_failed(message) => report(3, message)
+      :write_failed(message) | :failed_after_saving(message) => report(3, message)
     }
   }
 

@@ -465,6 +465,10 @@ test "a corner may have a stray, but no isolated stitch that can be avoided" wit
   })
 }
 
+fn unescaped(xml: Str) -> Text { xml.replace("&#39;", "'") }
+
+fn ends_notes(svg: Str, words: Str) -> Bool { unescaped(svg).contains(">{words}</text>\n</g>") }
+
 const flowers = "verse 36 x 24\ncloth 80 x 80\nthread r red\nthread g green\nthread b blue\n"
   + "band\n  rr..........gg..........bb..........\n"
 
@@ -474,7 +478,7 @@ test "a flower that no side reaches is told of, in the notes and on standard err
     warned = CommandResult { stderr: "framefit: Band 1: {words}\n" }
     expect run_command("-o chart.svg", input: flowers) == warned
     chart = read_file("chart.svg") else panic("it was saved")
-    expect not chart.contains(">blue<") and chart.contains(">{words}</text>\n</g>")
+    expect not chart.contains(">blue<") and ends_notes(chart, words)
     expect run_command("", input: flowers) == CommandResult { ..warned, stdout: chart }
   })
 }
@@ -501,7 +505,19 @@ test "pages tell of the stitches that are left out, even if that's all of them" 
     expect run_command("--pages out", input)
       == CommandResult { stdout, stderr: "framefit: {name}: {words}\n" }
     cover = read_file("out/cover.svg") else panic("it was saved")
-    expect cover.count("left out") == 1 and cover.contains(">{words}</text>\n</g>")
+    expect cover.count("left out") == 1 and ends_notes(cover, words)
+  })
+}
+
+test "left-out stitches are told of only once the chart or the pages are written" with scenarios {
+  with_tool(() => {
+    refused = run_command(each("-o missing/chart.svg", "--pages missing/out"), input: flowers)
+    expect refused.exit_code == 3 and not refused.stderr.contains("left out")
+
+    failing = each(0..20)
+    main_host().edit_disk(disk => { disk.failing_changes = [failing] })
+    ended = run_command("--pages out", input: flowers)
+    expect ended.stderr.contains("left out") == (read_file("out/cover.svg") is not none)
   })
 }
 
@@ -543,7 +559,7 @@ fn fifth_notes(svg: Str) -> List<Text?> {
   between(svg, "from the verse outward<", "</g>").split_text(">Number ").list()[1..].map(band => {
     lines = tags(band, "text x='16'")
     expect lines.size is 4 | 5
-    lines.get(4).map(line => "{between(line, ">", "<")}")
+    lines.get(4).map(line => unescaped(between(line, ">", "<")))
   })
 }
 

@@ -187,7 +187,7 @@ fn Judge.is_whole(self, mirror: Mirror, motif: Motif, shift: Int) -> Bool {
 fn Judge.bareness(self, mirror: Mirror, zone: [Cell]) -> Size {
   // The two counts are scaled to the same area.
   in_corner = zone.count(cell => mirror.shows(@strip, cell) is not none) * @strip.period()
-  in_strip = @strip.rows.sum(row => row.count(square => square is not none)) * @strip.height()
+  in_strip = @strip.stitch_count() * @strip.height()
   if in_corner < in_strip { 100 * (in_strip - in_corner) / in_strip } else { 0 }
 }
 

@@ -12,12 +12,21 @@ pub fn about_band(frame: Frame, index: Size) -> List<Text> {
   corner = faults(judge.flaws(:corner(band.cut)))
   across = side(judge, band, size.across)
   down = side(judge, band, size.down)
-  [
+  var lines: List<Text> = [
     "Gap inside it: {gap.across} at the sides, {gap.down} at the top and bottom{spare}",
     "Corners: mirrored at column {band.cut.column + 1}, reading {band.cut.direction}; {corner}",
     "Top and bottom: {across}",
     "Sides: {down}",
   ]
+  if left_out(frame, index) is some(words) { lines.push(words) }
+  lines
+}
+
+// Returns none if every stitch of its strip is somewhere in the band at `index`.
+pub fn left_out(frame: Frame, index: Size) -> Text? {
+  count = frame.left_out(index)
+  if count == 0 { return none }
+  "Strip's stitches left out: {count} of {frame.bands[index].strip.stitch_count()}"
 }
 
 // A stitcher who counts out from the verse has to know if it's half a stitch off center.

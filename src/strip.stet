@@ -35,6 +35,11 @@ pub fn Strip.height(self) -> Size { @rows.size }
 // The number of columns in one repeat.
 pub fn Strip.period(self) -> Size { @rows[0].size }
 
+// The number of stitches in one repeat.
+pub fn Strip.stitch_count(self) -> Size {
+  @rows.sum(row => row.count(square => square is not none))
+}
+
 // What the endless strip has at a square. Claims use this in place of `at`.
 pub spec fn Strip.square(self, row: Int, column: Int) -> ThreadId? {
   if 0 <= row < @rows.size { @rows[row][column.floor_mod(@rows[0].size)] } else { none }
