@@ -587,3 +587,38 @@ test "each stitch that's drawn is on the chart, or else counted as left out" (
     expect fifth_notes(read_file("out/cover.svg") else panic("it was saved")) == expected
   })
 }
+
+// A folder's group, and its mode with the setuid, setgid and sticky bits.
+data Rights { group: Int, mode: Int }
+
+fn rights_of(path: Path) -> Rights {
+  main_host().edit_disk(disk => {
+    with Fs, Disk, FileInfo, FileControl = edit disk {
+      found = file_details.metadata(path, true) else panic("it's there")
+      Rights { group: found.group, mode: found.mode }
+    }
+  })
+}
+
+fn set_rights(path: Path, rights: Rights, user: Int = 0) {
+  main_host().edit_disk(disk => {
+    with Fs, Disk, FileInfo, FileControl = edit disk {
+      file_details.chown(path, user, rights.group)
+      file_details.chmod(path, rights.mode)
+    }
+  })
+}
+
+const shared_folder = Rights { group: 100, mode: 0o2770 }
+const one_page = CommandResult { stdout: "page 1: columns 1-5, rows 1-3: r 12\n1 page: r 12\n" }
+
+test "a shared folder stays its group's, and so are the sheets in it" with scenarios {
+  with_tool(() => {
+    main_host().edit_disk(disk => { disk.default_umask = 0o002 })
+    make_folder("out")
+    set_rights("out", shared_folder)
+    expect run_command("plan --pages out") == one_page
+    expect rights_of("out") == shared_folder
+    expect rights_of("out/cover.svg") == Rights { group: 100, mode: 0o664 }
+  })
+}
