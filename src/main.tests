@@ -622,3 +622,68 @@ test "a shared folder stays its group's, and so are the sheets in it" with scena
     expect rights_of("out/cover.svg") == Rights { group: 100, mode: 0o664 }
   })
 }
+
+type Group = Int where 0 <= it <= 2
+type Mode = Int where 0 <= it <= 0o7777
+type Umask = Int where 0 <= it <= 0o077
+
+fn expect_sent_inside(refused: CommandResult) {
+  expect refused.exit_code == 3 and refused.stdout == ""
+  expect refused.stderr.ends_with("Name a new folder inside it\n")
+}
+
+test "an empty folder keeps its group and permissions, or is refused and left as it was" (
+  group: Group,
+  mode: Mode,
+  umask: Umask,
+  parent_group: Group,
+  parent_passes_group_on: Bool,
+  is_root: Bool,
+  is_writable: Bool,
+) with scenarios {
+  with_tool(() => {
+    user = if is_root { 0 } else { 1000 }
+    before = Rights { group, mode: (mode & 0o7077) | (if is_writable { 0o700 } else { 0o500 }) }
+    make_folder("top")
+    make_folder("top/out")
+    set_rights("top/out", before, user)
+    set_rights(
+      "top",
+      Rights { group: parent_group, mode: if parent_passes_group_on { 0o2777 } else { 0o777 } },
+      user,
+    )
+    main_host().edit_disk(disk => {
+      disk.default_umask = umask
+      disk.user = user
+      disk.group = 1
+    })
+
+    ended = run_command("--pages top/out", input: small)
+    if ended.exit_code == 0 {
+      expect rights_of("top/out") == Rights { group, mode: before.mode & ~umask }
+      expect ended == one_page
+      expect all_paths() == "data old.svg plan top top/out top/out/cover.svg top/out/page-001.svg"
+    } else {
+      // Root may give a folder to any group, and anyone may give one to their own.
+      expect not (is_writable and (is_root or group == 1))
+      expect_sent_inside(ended)
+      expect rights_of("top/out") == before and all_paths() == "data old.svg plan top top/out"
+    }
+  })
+}
+
+test "whatever fails, a shared folder is never another group's" with scenarios {
+  with_tool(() => {
+    make_folder("out")
+    set_rights("out", Rights { ..shared_folder, mode: 0o3750 })
+    main_host().run_function(() => io.sync_all([".", "out"]))
+    (step, is_power_cut) = (each(0..25), each(false, true))
+    main_host().edit_disk(disk => {
+      if is_power_cut { disk.power_loss_after = step } else { disk.failing_changes = [step] }
+    })
+
+    _ = run_command("plan --pages out")
+    if is_power_cut { main_host().edit_disk(disk => disk.restart(step)) }
+    expect rights_of("out") == Rights { ..shared_folder, mode: 0o3750 }
+  })
+}
