@@ -16,6 +16,7 @@ None.
 10. The notes, on the chart and on the cover, name the column and direction that each band's corners really have.
 11. A `corner` line never changes how much cloth a frame needs at least.
 12. If a stitch that I drew is nowhere in its band, the notes say so, with the right count.
+13. Saving pages never hands my folder to another group.
 
 ## Other rules
 - An isolated stitch touches no other stitch of its band, not even diagonally. So the single yellow eye of a flower isn't isolated, but a free dot is.
@@ -46,6 +47,6 @@ None.
 - The size of a square depends only on the page size, so a small frame isn't enlarged to fill its sheet.
 - A grid line, a center line or a side of the verse is on a page if it crosses or borders any square that the page shows, gray or not.
 - A hidden file is enough to make FOLDER not empty.
-- To keep rule 9, a finished folder takes an empty FOLDER's place in one step, and keeps its permissions, less the umask. A link to an empty folder is followed. One that can't be replaced, such as the top of a USB stick, another user's folder or one in a read-only folder, is refused with exit 3.
+- To keep rule 9, a finished folder takes an empty FOLDER's place in one step. To keep rule 13, it has FOLDER's group and permissions before that step. A link to an empty folder is followed. One that can't be replaced, such as the top of a USB stick, another user's folder or one in a read-only folder, is refused with exit 3, and the advice to name a new folder inside it.
 - If the whole set of pages is already in place when something fails, it's kept, and the program exits with 3 and says that it was saved.
 - A run that's killed while it saves pages may leave a hidden folder, .partial-tree-of-FOLDER, beside FOLDER. The next save to FOLDER removes it.

@@ -139,7 +139,18 @@ If something fails once the whole set is in place, such as printing the list, th
 program exits with 3, and says that the pages were saved.
 
 The finished folder takes an empty FOLDER's place. So if your shell is in it, run `cd .` to see the
-pages. If it can't be replaced, like the top of a USB stick, name a new folder inside it.
+pages. It keeps FOLDER's group and its permissions, less the umask, including the setgid and sticky bits.
+So to keep a shared folder writable by its group, run with `umask 002`.
+
+Where that can't be done, the program exits with 3 and leaves FOLDER untouched. Name a new folder inside
+it, as in `--pages shared/wedding`. That may happen if FOLDER:
+- is another user's, or belongs to a group that you aren't in
+- is read-only, is in a read-only folder, or is the top of a disk, such as a USB stick
+- has a name of over 238 bytes
+
+**Access lists (ACLs) and other extended attributes aren't kept,** and there's no warning. If the folder
+above has a default access list, the finished folder gets that one, which limits its permissions in place
+of the umask. So if FOLDER has an access list of its own, name a new folder inside it.
 
 ## How it chooses
 
@@ -208,3 +219,6 @@ Only tested:
   fits is judged by a generous guess at its width, since the reader's font isn't known.
 - That pages are saved whole or not at all, and leave your files alone. Tests try kills, power cuts, a
   full or failing disk, and two runs at once.
+- That an empty FOLDER keeps its group and permissions, or is refused, and that no other folder's are
+  changed. Tests try random groups, modes and umasks, power cuts and a failing disk. Users other than
+  the one who runs the tests are only simulated.

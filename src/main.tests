@@ -672,6 +672,43 @@ test "an empty folder keeps its group and permissions, or is refused and left as
   })
 }
 
+test "an empty folder that can't be replaced is left alone, with advice" with scenarios {
+  with_tool(() => {
+    (kind, longest) = (each("foreign", "mounted", "walled in", "long"), "a".repeat(255))
+    folder = if kind == "long" { "top/{longest}" } else { "top/out" }
+    make_folder("top")
+    make_folder(folder)
+    match kind {
+      "foreign" => set_rights("top/out", shared_folder, user: 1000)
+      "mounted" => main_host().edit_disk(disk => disk.mount("top/out"))
+      "walled in" => set_rights("top", Rights { group: 0, mode: 0o555 })
+      else => {}
+    }
+
+    expect_sent_inside(run_command("plan --pages {folder}"))
+    expect all_paths() == "data old.svg plan top {folder}"
+    expect run_command("plan --pages {folder}/new") == one_page
+  })
+}
+
+test "my own folders that are named like a save's keep their permissions too" with scenarios {
+  with_tool(() => {
+    mine = Rights { group: 7, mode: 0o755 }
+    write_file(".partial-tree-of-out/.partial-tree-1/cover.svg", "old")
+    make_folder(".partial-tree-of-out/mine")
+    make_folder("out")
+    set_rights(".partial-tree-of-out", mine)
+    set_rights(".partial-tree-of-out/.partial-tree-1", mine)
+    set_rights(".partial-tree-of-out/mine", mine)
+    set_rights("out", Rights { group: 100, mode: 0o2750 })
+    expect run_command("plan --pages out") == one_page
+    expect rights_of("out") == Rights { group: 100, mode: 0o2750 }
+    expect rights_of(".partial-tree-of-out") == mine
+    expect rights_of(".partial-tree-of-out/.partial-tree-1") == mine
+    expect rights_of(".partial-tree-of-out/mine") == mine
+  })
+}
+
 test "whatever fails, a shared folder is never another group's" with scenarios {
   with_tool(() => {
     make_folder("out")

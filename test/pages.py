@@ -75,3 +75,22 @@ os.close(reader)
 unlisted = run(plain("3 x 1", 1), "--pages", "unlisted", stdout=writer)
 assert unlisted.returncode == 3 and "the pages were saved" in unlisted.stderr
 assert sorted(os.listdir("unlisted")) == ["cover.svg", "page-001.svg"]
+
+# A shared folder keeps its group and its setgid and sticky bits, by whatever name it's given. Only
+# root, or a member of a second group, can try a group that a new folder wouldn't get anyway.
+os.umask(0o002)
+group = max([100] if os.geteuid() == 0 else [os.getegid(), *os.getgroups()])
+os.symlink("linked", "link")
+for folder, name, mode in [
+    ("shared", "shared", 0o2770),
+    ("linked", "link", 0o3777),
+    ("n" * 238, "n" * 238 + "/", 0o1750),
+]:
+    os.mkdir(folder)
+    os.chown(folder, -1, group)
+    os.chmod(folder, mode)
+    saved = run(plain("3 x 1", 1), "--pages", name)
+    assert saved.returncode == 0 and saved.stderr == "", saved.stderr
+    kept = os.stat(folder)
+    assert (kept.st_gid, kept.st_mode & 0o7777) == (group, mode & ~0o002), folder
+assert os.stat("shared/page-001.svg").st_gid == group
