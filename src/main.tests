@@ -724,3 +724,13 @@ test "whatever fails, a shared folder is never another group's" with scenarios {
     expect rights_of("out") == Rights { ..shared_folder, mode: 0o3750 }
   })
 }
+
+test "a setting between a band line and its rows is named, with where to move it" with scenarios {
+  with_tool(() => {
+    expect_refused(
+      "{roomy}thread r red\nband\ncorner 1\n  rr.\n",
+      "line 4: this band has no stitches, since the corner setting on line 5 ends it. "
+        + "Move that setting above the band line",
+    )
+  })
+}
