@@ -339,3 +339,27 @@ test "wrong indentation is told before the row's other faults, and after those a
   expect_mistake("band\n  q.\n{indent}r.", 3, "\"q\" isn't")
   expect_mistake("band\n  r.\n  r\n{indent}r.", 4, "this row is 1 wide")
 }
+
+const every_setting = [
+  "title Ours", "verse 9x9", "cloth 99x99", "thread g green", "gap 2", "corner 1",
+]
+
+test "a band that a setting ends before its rows is mended by doing as the message says" {
+  (setting, aside) = (each(every_setting), each(Aside.all).typed)
+  others = every_setting.filter(other => other != setting).join("\n")
+  (head, rows) = ("thread r red\n{others}\n", "  rr.\n")
+  _ = parse("{head}band\n{aside}{setting}\n{rows}") catch mistake {
+    expect mistake.line == 7 and mistake.message.contains("line {8 + aside.count("\n")} ")
+    expect mistake.message.contains("above the band line")
+    expect not mistake.message.lower_ascii().contains("indent")
+    expect parse("{head}{setting}\nband\n{aside}{rows}").borders[0].strip == strip_of("aa.")
+    return
+  }
+
+  panic("the plan was accepted")
+}
+
+test "no setting is to be moved if a band has rows, or is ended by another band or the plan" {
+  band = each("band", "band\nband\n r", "band\n ..\ngap 1")
+  expect_mistake(band, 2, "this band has no stitches. Indent its rows below it")
+}
