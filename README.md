@@ -59,6 +59,8 @@ line's number:
 - **Each row must be indented exactly as its band's first row is,** so a tab never equals spaces. Draw
   an empty square with a dot, and not a space. Different bands may be indented differently. White space
   at the end of a row is ignored, and so is a line that has nothing else.
+- **A band's `gap` and `corner` go above its `band` line.** Any setting ends the band before it. If that
+  leaves the band with no rows, its own line is blamed, and the message names the setting to move.
 
 That check has a limit. An unindented row that starts with `#` is taken for a comment if it also has an
 unknown character, as `#.q.` may, or follows a setting. It's then left out with no warning.

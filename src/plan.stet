@@ -138,7 +138,20 @@ fn Reader.read_setting(edit self, line: Str) {
     else => fail @mistake("\"{word}\" isn't a setting. If it's a row of a band, indent it")
   }
 
-  if word != "band" { @close_band() }
+  if word != "band" {
+    @check_has_rows(word)
+    @close_band()
+  }
+}
+
+// A setting just below a band line was probably meant for that band, whose rows are still to come.
+fn Reader.check_has_rows(self, setting: Str) {
+  band = @band else return
+  if band.rows.is_empty() {
+    message = "this band has no stitches, since the {setting} setting on line {@line} ends it. "
+      + "Move that setting above the band line"
+    fail Mistake { line: band.line, message }
+  }
 }
 
 fn Reader.has_read(self, word: Str) -> Bool {
