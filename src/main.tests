@@ -734,3 +734,18 @@ test "a setting between a band line and its rows is named, with where to move it
     )
   })
 }
+
+test "a band with no stitches is told before a bad gap, but not before an unindented row"
+    with scenarios {
+  with_tool(() => {
+    head = "{roomy}thread r red\nband\n"
+    expect_refused(
+      "{head}  ...\ngap x\nband\n  r\n",
+      "line 4: this band has no stitches. Indent its rows below it",
+    )
+    expect_refused(
+      "{head}rr.\n",
+      "line 5: \"rr.\" isn't a setting. If it's a row of a band, indent it",
+    )
+  })
+}
