@@ -363,3 +363,24 @@ test "no setting is to be moved if a band has rows, or is ended by another band 
   band = each("band", "band\nband\n r", "band\n ..\ngap 1")
   expect_mistake(band, 2, "this band has no stitches. Indent its rows below it")
 }
+
+test "a band with no stitches is told in the same words, whatever is wrong with its next setting" {
+  setting = each(every_setting[..] + ["band"])
+  word = setting.cut(' ').0
+  rows = each("", " .\n", " ..\n\n# A comment.\n ..\n")
+  advice = if rows.is_empty() and word != "band" { "{word} setting on line" } else { "Indent its" }
+  for rest in texts_of([" ", " x", " 0", " r", " .", " g", " transparent"], 2) {
+    expect_mistake("band\n{rows}{word}{rest}\nband\n r", 2, advice)
+  }
+
+  // A thread, a title or a size is then given twice.
+  if word != "band" {
+    expect_mistake("{setting}\nband\n{rows}{setting}", 3, advice)
+  }
+}
+
+test "a line that isn't a setting is told at its own line, even in a band with no stitches" {
+  rows = each("", " ..\n")
+  line = each("r.", "..", "gaps 2", "Gap 2", "bands")
+  expect_mistake("band\n{rows}{line}", 3 + rows.count("\n"), "isn't a setting")
+}
