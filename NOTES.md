@@ -40,6 +40,7 @@ None.
 - A lone `#` and a space is a comment, even in a band where `#` is a thread. A lone `#` with no space is refused there.
 - An unindented row that starts with `#` is a comment if it has an unknown character, or follows a setting that ended its band.
 - If a row is wrongly indented, that's told, and not its width or an unknown character in it.
+- A band with no stitches is told before any mistake in the setting that ends it. An unindented line whose first word isn't a setting doesn't end the band, and is told at its own line.
 - A band needs at least one stitch, and a thread can't be transparent.
 - The chart is saved whole or not at all, and `-o` never replaces a file that holds exactly the plan that was read, even if the plan came on standard input.
 - A page that owns no stitch is left out, even if its gray columns or rows would have some. It doesn't count toward the 999, and the pages beside it show no number at that edge.

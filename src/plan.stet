@@ -23,6 +23,9 @@ pub data Mistake { line: Int?, message: Text }
 const default_verse_gap = Gap { least: 3, most: 12 }
 const default_band_gap = Gap { least: 1, most: 5 }
 
+// The word that a setting's line starts with.
+type Setting = title | verse | cloth | thread | gap | corner | band
+
 // A band whose rows are still being read. `line` is where it began.
 type OpenBand {
   line: Int,
@@ -125,43 +128,53 @@ fn first_word(text: Str) -> (Str, Str) {
 
 fn Reader.read_setting(edit self, line: Str) {
   (word, rest) = first_word(line)
-  if @has_read(word) { fail @mistake("{word} is given twice") }
+  setting = Setting.from_name(word)
+    else fail @mistake("\"{word}\" isn't a setting. If it's a row of a band, indent it")
 
-  match word {
-    "title" => @title = rest
-    "verse" => @verse = read_extent(rest) else fail @bad_size("verse 61 x 43")
-    "cloth" => @cloth = read_extent(rest) else fail @bad_size("cloth 140 x 120")
-    "thread" => @read_thread(rest)
-    "gap" => @next_gap = (@line, read_gap(rest) else fail @mistake("expected gap 2, or gap 2-6"))
-    "corner" => @next_corner = (@line, read_corner(rest) else fail @bad_corner())
-    "band" => @open_band(rest)
-    else => fail @mistake("\"{word}\" isn't a setting. If it's a row of a band, indent it")
+  // The band's line is above this one, so it's told before any mistake here.
+  if @band is some(band) and setting is not :band { band.check_ended_by(setting, @line) }
+  if @has_read(setting) { fail @mistake("{word} is given twice") }
+
+  match setting {
+    :title => @title = rest
+    :verse => @verse = read_extent(rest) else fail @bad_size("verse 61 x 43")
+    :cloth => @cloth = read_extent(rest) else fail @bad_size("cloth 140 x 120")
+    :thread => @read_thread(rest)
+    :gap => @next_gap = (@line, read_gap(rest) else fail @mistake("expected gap 2, or gap 2-6"))
+    :corner => @next_corner = (@line, read_corner(rest) else fail @bad_corner())
+    :band => @open_band(rest)
   }
 
-  if word != "band" {
-    @check_has_rows(word)
-    @close_band()
+  if setting is not :band { @close_band() }
+}
+
+fn OpenBand.check_ended_by(self, setting: Setting, setting_line: Int) {
+  // A setting just below a band line was probably meant for that band, whose rows are still to
+  // come.
+  if @rows.is_empty() {
+    message =
+      "this band has no stitches, since the {setting} setting on line {setting_line} ends it. "
+        + "Move that setting above the band line"
+    fail Mistake { line: @line, message }
+  }
+
+  @check_has_stitches()
+}
+
+fn OpenBand.check_has_stitches(self) {
+  if @rows.all(row => row.all(square => square is none)) {
+    fail Mistake { line: @line, message: "this band has no stitches. Indent its rows below it" }
   }
 }
 
-// A setting just below a band line was probably meant for that band, whose rows are still to come.
-fn Reader.check_has_rows(self, setting: Str) {
-  band = @band else return
-  if band.rows.is_empty() {
-    message = "this band has no stitches, since the {setting} setting on line {@line} ends it. "
-      + "Move that setting above the band line"
-    fail Mistake { line: band.line, message }
-  }
-}
-
-fn Reader.has_read(self, word: Str) -> Bool {
-  match word {
-    "title" => @title is not none
-    "verse" => @verse is not none
-    "cloth" => @cloth is not none
-    "gap" => @next_gap is not none
-    "corner" => @next_corner is not none
-    else => false
+fn Reader.has_read(self, setting: Setting) -> Bool {
+  match setting {
+    :title => @title is not none
+    :verse => @verse is not none
+    :cloth => @cloth is not none
+    :gap => @next_gap is not none
+    :corner => @next_corner is not none
+    :thread | :band => false
   }
 }
 
@@ -265,10 +278,7 @@ fn Reader.thread_of(self, letter: Char) -> ThreadId? {
 
 fn Reader.close_band(edit self) {
   band = @band.take() else return
-  if band.rows.all(row => row.all(square => square is none)) {
-    fail Mistake { line: band.line, message: "this band has no stitches. Indent its rows below it" }
-  }
-
+  band.check_has_stitches()
   name = if band.name.is_empty() { "Band {@borders.size + 1}" } else { band.name }
 
   // allow(slow-guard): it goes through the rows once for each band
