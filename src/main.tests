@@ -749,3 +749,25 @@ test "a band with no stitches is told before a bad gap, but not before an uninde
     )
   })
 }
+
+test "a no-break space at the end of a row or a setting doesn't change the chart" with scenarios {
+  with_tool(() => {
+    plain = run_command("", input: "{roomy}thread r red\nband\n  r.\n  .r\n")
+    expect plain.exit_code == 0
+    expect run_command("", input: "{roomy}thread r red\nband\n  r.\u{a0}\n  .r\n") == plain
+
+    input = "verse 21 x 15\u{a0}\ncloth 80 x 80\nthread r red\ngap 3\u{202f}\ncorner 2 rightward\n"
+      + "band\n  r.\u{a0}\n  .r \u{3000}\t\u{2003}\n"
+    expect run_command("--pages out", input)
+      == CommandResult { stdout: "page 1: columns 1-31, rows 1-25: r 104\n1 page: r 104\n" }
+  })
+}
+
+test "a no-break space inside a row is refused by its code" with scenarios {
+  with_tool(() => {
+    expect_refused(
+      "{roomy}thread r red\nband\n  r\u{a0}r\n",
+      "line 5: \"\u{a0}\" isn't a dot, or a thread that's given above. It's the white space U+00A0",
+    )
+  })
+}
