@@ -384,3 +384,57 @@ test "a line that isn't a setting is told at its own line, even in a band with n
   line = each("r.", "..", "gaps 2", "Gap 2", "bands")
   expect_mistake("band\n{rows}{line}", 3 + rows.count("\n"), "isn't a setting")
 }
+
+// All of Unicode's white space but the line feed, and the spaces that have no width.
+const white_space_codes = "0009 000B 000C 000D 0020 0085 00A0 1680 2000 2001 2002 2003 2004 2005 "
+  + "2006 2007 2008 2009 200A 200B 200C 200D 2028 2029 202F 205F 2060 3000 FEFF"
+
+// Chooses each kind in turn, apart from `skipped`, and returns it with its code.
+fn each_white_space(skipped: Str = "") -> (Text, Text) {
+  kinds = white_space_codes.words().map(code => {
+    number = code.parse_digits(16) else panic("it's in hex")
+    ("{Char.of(u32(number)) else panic("it's a character")}", "U+{code}")
+  })
+
+  each(kinds.filter(((space, _)) => not skipped.contains(space)))
+}
+
+test "no kind of white space at the end of any line changes the plan" {
+  (space, _) = each_white_space()
+  text = example + "\ncorner 1\nband\n ♥\ncorner 1 leftward\nband\n ♥"
+  lines = text.lines()
+  plain = parse(lines.join("\n"))
+  for ending in [space, " {space}", "{space}\t", "{space}\u{a0} {space}\r"] {
+    expect parse(lines.map(line => line + ending).join("\n")) == plain
+  }
+}
+
+test "white space that's a thread is a stitch anywhere in a row, and is still ignored in a setting" {
+  (space, _) = each_white_space(skipped: " \t\r\u{c}")
+  other = if space == "\u{a0}" { "\u{3000}" } else { "\u{a0}" }
+  ending = each("", " ", other)
+  plan = parse(
+    "verse 1x1{space}\ncloth 9x9\nthread a red\nthread {space} tan{space}\nband Pale{space}\n"
+      + " a.{space}{ending}\n {space}a.{ending}\n .{space}{space}{ending}\n {space}\n"
+  )
+  expect plan.borders[0].strip == strip_of("a.b ba. .bb")
+  expect plan.borders[0].name == "Pale" and plan.threads[1].name == "tan"
+}
+
+test "any white space that's refused inside a row is named by its code" {
+  (space, code) = each_white_space()
+  expect_mistake("band\n  r{space}r", 3, code)
+  expect_mistake("band\n  rrr\n  r{space}.{space}", 4, code)
+}
+
+test "any unusual space that's refused as indentation, or in a setting's name, is named too" {
+  (space, code) = each_white_space(skipped: " \t")
+  for indent in [space, "{space}{space}", "{space} ", " {space}", "  {space}", "\t{space} "] {
+    expect_mistake("band\n  r.\n{indent}.r", 4, code)
+
+    // A first row may be indented with any of ASCII's white space.
+    if code is not "U+000C" | "U+000D" { expect_mistake("band\n{indent}.r", 3, code) }
+  }
+
+  expect_mistake("gap{space}2", 2, code)
+}
