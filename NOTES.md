@@ -1,7 +1,7 @@
 # Notes
 
 ## Open questions about the spec
-None.
+- **Is a line of nothing but white space a row, if that white space is a thread?** With a no-break space as a thread, an indented line of only those is still a blank line, and is skipped with no warning. The ticket keeps such a space as a thread in a row, but reading that line as a row would change the stitches of plans that get a chart today.
 
 ## Rules that must always hold
 1. The left side mirrors the right, and the top mirrors the bottom, stitch for stitch.
@@ -39,6 +39,7 @@ None.
 - The first 16 threads get drawn symbols, and the rest get numbers. Unused threads aren't in the key.
 - A lone `#` and a space is a comment, even in a band where `#` is a thread. A lone `#` with no space is refused there.
 - An unindented row that starts with `#` is a comment if it has an unknown character, or follows a setting that ended its band.
+- White space is all that Unicode calls so, and the spaces with no width: U+200B to U+200D, U+2060 and U+FEFF.
 - If a row is wrongly indented, that's told, and not its width or an unknown character in it.
 - A band with no stitches is told before any mistake in the setting that ends it. An unindented line whose first word isn't a setting doesn't end the band, and is told at its own line.
 - A band needs at least one stitch, and a thread can't be transparent.

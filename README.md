@@ -57,8 +57,11 @@ line's number:
   line if it's a row, or put a space after the `#` if it's a comment. Any other line that starts with
   `#` is a comment, and one that starts with `#` and a space always is.
 - **Each row must be indented exactly as its band's first row is,** so a tab never equals spaces. Draw
-  an empty square with a dot, and not a space. Different bands may be indented differently. White space
-  at the end of a row is ignored, and so is a line that has nothing else.
+  an empty square with a dot, and not a space. Different bands may be indented differently.
+- **Every kind of white space is ignored at the end of a row or a setting,** even a no-break space that
+  came with a pasted line, unless it's a thread in a row. So is a line that has nothing else. Indent with
+  ordinary spaces or tabs. A space that's refused inside a row or as indentation is named by its code,
+  such as U+00A0.
 - **A band's `gap` and `corner` go above its `band` line.** Any setting ends the band before it. If that
   leaves the band with no rows, its own line is blamed, and the message names the setting to move.
 
@@ -201,7 +204,7 @@ Proved of the pages, whenever a frame is cut into them:
 Only tested:
 - Reading the plan, including its `corner` lines. Plans are written out and read back, and damaged ones
   are tried. So are rows with mixed or missing indentation, which must come back as drawn or be refused
-  at the first slip. All that's proved is that the verse isn't empty, that the bands only use the plan's
+  at the first slip, and every kind of white space. All that's proved is that the verse isn't empty, that the bands only use the plan's
   threads, that each corner that's accepted can be granted, and that a line that starts with `#` and a
   space is ignored.
 - That the program doesn't crash in adding up sizes, scoring mirrors, cutting pages or drawing. Tests fit

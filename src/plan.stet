@@ -1,6 +1,7 @@
 // Reads the stitcher's plan: the verse, the cloth, the threads and the border strips. README.md
 // describes the format.
 import colors { Color }
+import unicode
 import ./corners { Wish }
 import ./fitting { Border, Gap }
 import ./frame { Extent }
@@ -103,7 +104,28 @@ fn Reader.read_line(edit self, line: Str) {
     )
   }
 
-  if line[0].is_space() { @read_row(line) } else { @read_setting(line.trim()) }
+  if line[0].is_space() {
+    @read_row(trim_end_where(line, letter => is_white(letter) and not @has_thread(letter)))
+  } else {
+    @read_setting(trim_end_where(line, is_white))
+  }
+}
+
+// Any kind of white space, even one with no width. Str's `trim` only knows ASCII's.
+fn is_white(letter: Char) -> Bool { "{letter}".is_blank() }
+
+fn trim_end_where(text: Str, is_dropped: fn(Char) -> Bool) -> Str {
+  unicode.split_suffix_where(text, is_dropped).0
+}
+
+fn code_of(letter: Char) -> Text { "U+{Int(letter).hex(4).upper_ascii()}" }
+
+// Returns a sentence to add to a message, if `text` has a space that only looks like an ordinary
+// one.
+fn about_odd_space(text: Str) -> Text {
+  odd = text.chars.first_where(letter => is_white(letter) and letter is not ' ' | '\t')
+    else return ""
+  ". {code_of(odd)} isn't an ordinary space"
 }
 
 // Whether the line has only dots and threads, apart from any kind of white space at its end.
@@ -128,8 +150,9 @@ fn first_word(text: Str) -> (Str, Str) {
 
 fn Reader.read_setting(edit self, line: Str) {
   (word, rest) = first_word(line)
-  setting = Setting.from_name(word)
-    else fail @mistake("\"{word}\" isn't a setting. If it's a row of a band, indent it")
+  setting = Setting.from_name(word) else fail @mistake(
+    "\"{word}\" isn't a setting. If it's a row of a band, indent it{about_odd_space(word)}"
+  )
 
   // The band's line is above this one, so it's told before any mistake here.
   if @band is some(band) and setting is not :band { band.check_ended_by(setting, @line) }
@@ -243,10 +266,13 @@ fn Reader.read_row(edit self, line: Str) {
 
   indent = line[..line.size - line.trim_start().size]
   if @band?.indent is some(first) and first != indent {
-    fail @mistake("indent this row exactly as the first row of its band. An empty square is a dot")
+    fail @mistake(
+      "indent this row exactly as the first row of its band. An empty square is a dot"
+        + about_odd_space(unicode.split_prefix_where(line, is_white).0)
+    )
   }
 
-  letters = line.trim().char_list()
+  letters = line.trim_start().char_list()
   if @band is some(band) and band.rows.is_empty() { band.check_column(letters.size) }
 
   row = letters.map(letter => @thread_of(letter))
@@ -271,9 +297,9 @@ fn OpenBand.check_column(self, width: Size) {
 
 fn Reader.thread_of(self, letter: Char) -> ThreadId? {
   if letter == '.' { return none }
-  id = @threads.find_where(thread => thread.letter == letter)
-    else fail @mistake("\"{letter}\" isn't a dot, or a thread that's given above")
-  id
+  if @threads.find_where(thread => thread.letter == letter) is some(id) { return id }
+  unseen = if is_white(letter) { ". It's the white space {code_of(letter)}" } else { "" }
+  fail @mistake("\"{letter}\" isn't a dot, or a thread that's given above{unseen}")
 }
 
 fn Reader.close_band(edit self) {
