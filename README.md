@@ -187,6 +187,8 @@ Proved of the stitches, whenever a frame is made:
 - A corner only has strays if every corner without them would bring an isolated stitch, or go against
   the band's `corner` line.
 - The total that's worked out for each thread is its number of stitches.
+- The count that's worked out of a strip's left-out stitches is exactly those whose row and column no
+  square of the band is taken from. Each of the others is in the band, in its own thread.
 
 Proved of fitting the frame:
 - A frame is refused for lack of cloth exactly when it wouldn't fit with its narrowest gaps. The cloth
@@ -214,6 +216,8 @@ Only tested:
 - That the search finds the best gaps and directions. Tests compare it with trying them all, on small plans.
 - That the notes on the chart and the cover name each band's real corners. Tests stitch a corner from
   its note alone, and compare it with all four on the chart.
+- Telling of left-out stitches, and the strip's total beside them. Tests give each stitch a thread to
+  itself, and compare the chart's key with its notes, the cover's and standard error.
 - Writing the list and the totals as SVG. Tests read the finished chart back, with up to 45 threads.
   They check each square, each symbol's color, name and total, the mirroring and the grid's numbers.
 - The exit codes, the words of a refusal, and that a chart is saved whole or not at all, and

@@ -57,6 +57,22 @@ pub spec fn Band.stitch(self, opening: Extent, x: Int, y: Int) -> ThreadId? {
   mitered(@strip, @cut, near_x + @reach.across, near_y + @reach.down)
 }
 
+// Whether the band takes the square at `x` and `y` from this row and column of its strip as drawn.
+spec fn Band.takes(self, opening: Extent, x: Int, y: Int, row: Int, column: Int) -> Bool {
+  from_side = @reach.across + if 2 * x < opening.across { x } else { opening.across - 1 - x }
+  from_end = @reach.down + if 2 * y < opening.down { y } else { opening.down - 1 - y }
+  along = max(from_side, from_end)
+  read = if @cut.direction is :rightward { @cut.column + along } else { @cut.column - along }
+  row == min(from_side, from_end) and column == read.floor_mod(@strip.rows[0].size)
+}
+
+// Whether any square, on any of the band's four sides, is taken from that row and column.
+spec fn Band.shows(self, opening: Extent, row: Int, column: Int) -> Bool {
+  any x: Int {
+    any y: Int { @takes(opening, x, y, row, column) }
+  }
+}
+
 pub spec fn Frame.has_stitch(self, x: Int, y: Int, thread: ThreadId) -> Bool {
   any band in @bands { band.stitch(@opening, x, y) == thread }
 }
@@ -136,14 +152,32 @@ pub fn Frame.thread_at(self, x: Int, y: Int) -> ThreadId? {
 
 // Whether the strip's square at `row` and `column` of the repeat that was drawn is on any side.
 fn Band.reaches(self, opening: Extent, row: Size, column: Size) -> Bool {
+  proved require clears(self, 0, 0), row < @strip.rows.size, column < @strip.rows[0].size
+  claim result == @shows(opening, row, column)
+
   // A row starts at the corner's diagonal, and turns round at the middle of the side.
   along = row + (@cut.along(Cell { row, column }) - row).floor_mod(@strip.period())
   size = opening.with_border(@reach)
+  prove if 2 * along < size.across {
+    @takes(opening, along - @reach.across, row - @reach.down, row, column)
+  }
+
+  prove if 2 * along < size.down {
+    @takes(opening, row - @reach.across, along - @reach.down, row, column)
+  }
+
   2 * along < max(size.across, size.down)
 }
 
 // Returns how many of its strip's stitches are nowhere in the band at `index`.
 pub fn Frame.left_out(self, index: Size) -> Size {
+  claim result == range_list(0, @bands[index].strip.rows.size).sum(row => {
+    range_list(0, @bands[index].strip.rows[0].size).count(column => {
+      @bands[index].strip.rows[row][column] is not none
+        and not @bands[index].shows(@opening, row, column)
+    })
+  })
+
   band = @bands[index]
   var count = 0
   for row, squares in band.strip.rows {
@@ -153,6 +187,21 @@ pub fn Frame.left_out(self, index: Size) -> Size {
   }
 
   count
+}
+
+// A stitch that isn't counted as left out is really stitched, in its own thread.
+pub proof fn shown_stitch_is_stitched(frame: Frame, index: Size, row: Size, column: Size) {
+  require index < frame.bands.size
+  require row < frame.bands[index].strip.rows.size, column < frame.bands[index].strip.rows[0].size
+
+  spec band = frame.bands[index]
+  claim every x: Int {
+    every y: Int {
+      if band.takes(frame.opening, x, y, row, column) {
+        band.stitch(frame.opening, x, y) == band.strip.rows[row][column]
+      }
+    }
+  }
 }
 
 pub proof fn opposite_sides_mirror(frame: Frame, x: Int, y: Int, far_x: Int, far_y: Int) {

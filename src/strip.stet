@@ -36,9 +36,7 @@ pub fn Strip.height(self) -> Size { @rows.size }
 pub fn Strip.period(self) -> Size { @rows[0].size }
 
 // The number of stitches in one repeat.
-pub fn Strip.stitch_count(self) -> Size {
-  @rows.sum(row => row.count(square => square is not none))
-}
+pub fn Strip.stitch_count(self) -> Int { @rows.sum(row => row.count(square => square is not none)) }
 
 // What the endless strip has at a square. Claims use this in place of `at`.
 pub spec fn Strip.square(self, row: Int, column: Int) -> ThreadId? {
