@@ -54,3 +54,9 @@ awk 'BEGIN {
   }
 }' >> plan
 check 'a large strip'
+
+# A strip of 3,000 columns, of which a side of 22 shows 11.
+write_plan '20 x 14' 0 0
+printf 'gap 0\nband Long\n  %s\n' "$(head -c 3000 /dev/zero | tr '\0' r)" >> plan
+check 'a long strip' 2> warning
+[ "$(cat warning)" = "framefit: Long: Strip's stitches left out: 2989 of 3000" ]
