@@ -165,6 +165,8 @@ proof fn Trials.least_rank_grants(self, asked: Wish?, chosen: Corner) {
 
   wish = asked else return
   if not wish.can_be_met(@strip) { return }
+
+  // Both directions were tried at that column, so the chosen corner was ranked against them.
   prove has_cut(@corners, wish.column, :rightward) and has_cut(@corners, wish.column, :leftward)
 }
 
