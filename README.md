@@ -104,8 +104,8 @@ The same words go to standard error, after the band's name, once the chart or th
 
 To get the whole strip, make the band's longest side at least twice the strip's width and height together:
 - Shorten the strip, by drawing its motifs closer together, and only one repeat of them.
-- Lengthen the sides, with a wider `gap`, such as `gap 14`, or by moving the band further out. Raise the
-  gap's least, since the program doesn't widen a gap to fit more of a strip in.
+- Lengthen the sides, with a wider `gap`, or by moving the band further out. Raise the gap's least, since
+  the program doesn't widen a gap to fit more of a strip in. The strip above is whole with `gap 18`.
 
 Or choose which part is shown, with a `corner` line.
 
