@@ -42,7 +42,7 @@ band Rule
 |-|-|
 | `title TEXT` | The chart's heading. Optional. |
 | `verse W x H` | The finished centerpiece, in stitches, up to 65,535 each way. |
-| `cloth W x H` | The area that may be stitched, likewise. Ten inches of 14-count is 140. |
+| `cloth W x H` | The area that may be stitched, likewise, so leave out the margin for mounting. Ten inches of 14-count is 140. |
 | `thread C COLOR NAME` | The character C stands for this thread in the bands below. COLOR is a hex color or a CSS name. NAME is optional. |
 | `band NAME` | A strip, as indented rows that show one repeat. `.` is an empty square, and the top row faces outward. List the bands from the verse outward. NAME is optional. |
 | `gap N` or `gap N-M` | The bare cloth allowed inside the next band. It's 3-12 around the verse and 1-5 between bands, unless you say. More leeway gives better joins. |
@@ -159,7 +159,9 @@ of the umask. So if FOLDER has an access list of its own, name a new folder insi
 
 ## How it chooses
 
-Each strip is mirrored on the diagonal at the corners, and again at the middle of each side. Every
+Each strip is mirrored on the diagonal at the corners, and again at the middle of each side. So all
+four corners are alike, even for a one-way strip such as a vine. On a symmetric strip, a well-placed turn
+can't be seen. Every
 column is tried as the corner, reading both ways. A corner with no isolated stitches always wins, then
 one that a `corner` line asks for, and then one with no strays, which are stitches cut off from the rest
 of their thread. After that it weighs broken motifs, kinks in running lines, bare corners, seams at the
