@@ -14,6 +14,7 @@ import ./notes
 import ./page_sheet
 import ./paging { Page, PageSize }
 import ./plan
+import ./report { Failure }
 
 // Fits nested cross-stitch borders around a verse, and draws the chart as SVG.
 data Options {
@@ -28,8 +29,6 @@ data Options {
 Options is cli.Cli {
   plan as "PLAN", out as "-o --out", pages as "--pages FOLDER", page_size as "--page-size SIZE"
 }
-
-type Failure = no_room(Text) | bad_input(Text) | write_failed(Text) | failed_after_saving(Text)
 
 fn cannot_write(cause: io.Error) -> Failure { :write_failed("couldn't write the chart: {cause}") }
 
@@ -188,7 +187,7 @@ fn save_pages(folder: Path, given: plan.Plan, fitted: Frame, size: PageSize) {
   }
 
   if folder.display() is "." | "./" {
-    io.print_error("framefit: this folder was replaced, so run `cd .` to see the pages")
+    report.say("this folder was replaced, so run `cd .` to see the pages")
   }
 
   io.write_stdout(paging.list(pages, given.threads)) catch e {
@@ -199,7 +198,7 @@ fn save_pages(folder: Path, given: plan.Plan, fitted: Frame, size: PageSize) {
 fn warn_of_left_out(given: plan.Plan, fitted: Frame) {
   for index, border in given.borders {
     words = notes.left_out(fitted, index) else continue
-    Log.line("framefit: {system.unquoted_line("{border.name}: {words}")}")
+    report.say("{border.name}: {words}")
   }
 }
 
@@ -245,19 +244,8 @@ fn run(options: Options) {
   warn_of_left_out(given, fitted)
 }
 
-fn report(exit_code: u8, message: Str) -> u8 {
-  io.report(exit_code, "framefit: {system.unquoted_line(message)}")
-}
-
 fn main() -> u8 {
   options = cli.read<Options>("framefit") catch e { return cli.report(e) }
-  run(options) catch failure {
-    return match failure {
-      :no_room(message) => report(1, message)
-      :bad_input(message) => report(2, message)
-      :write_failed(message) | :failed_after_saving(message) => report(3, message)
-    }
-  }
-
+  run(options) catch failure { return failure.report() }
   0
 }
