@@ -4,6 +4,8 @@ import server/scenarios {
   CommandResult, check_all_or_nothing, check_concurrent, main_host, read_file, run_command,
   write_file,
 }
+import ./cover
+import ./page_sheet
 import ./reading { between, tags }
 import ./sketch { read_and_fit, ring, two_rings }
 
