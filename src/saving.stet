@@ -40,15 +40,7 @@ pub fn save_pages(folder: Path, given: Plan, fitted: Frame, size: PageSize) {
     )
   }
 
-  to = destination(folder) catch e { fail cannot_save("{e}") }
-  save_sheets(to, given, fitted, size, pages) catch e {
-    fail match e {
-      error.Error(cause) => explain_save(cause, to)
-      io.Error(cause) => cannot_save("{cause}")
-      RightsNotKept(_) => cannot_replace("the folder's group and permissions can't be kept")
-    }
-  }
-
+  save_folder(folder, given, fitted, size, pages)
   if folder.display() is "." | "./" {
     report.say("this folder was replaced, so run `cd .` to see the pages")
   }
@@ -58,30 +50,36 @@ pub fn save_pages(folder: Path, given: Plan, fitted: Frame, size: PageSize) {
   }
 }
 
+// Every way that the folder can fail to be saved is put into words here.
+fn save_folder(folder: Path, given: Plan, fitted: Frame, size: PageSize, pages: [Page]) {
+  to = destination(folder) catch e { fail cannot_save("{e}") }
+  save_sheets(to, given, fitted, size, pages) catch e {
+    fail match e {
+      RightsNotKept(_) => cannot_replace("the folder's group and permissions can't be kept")
+      io.Error(cause) => cannot_save("{cause}")
+      // The disk can still fail after the whole set is in place, as it makes the new name durable.
+      error.Error(cause) if cause.code == "other" and can_see("{to}/cover.svg") =>
+        Failure.failed_after_saving(
+          "the pages were saved, but may not survive a power cut: {cause.detail()}"
+        )
+      // It's another user's, a disk's top or in a read-only folder, or was filled after we looked.
+      error.Error { code: "exists" | "denied" | "cross_device" | "read_only", .. } if can_see(to) =>
+        cannot_replace("the folder isn't empty, or can't be replaced")
+      // It's a broken link.
+      error.Error { code: "exists", .. } =>
+        cannot_save("the folder isn't empty, or can't be replaced. Name a new one")
+      error.Error(cause) => cannot_save("{cause.detail()}")
+    }
+  }
+}
+
 fn cannot_save(reason: Str) -> Failure { :write_failed("couldn't save the pages: {reason}") }
 
 fn cannot_replace(reason: Str) -> Failure { cannot_save("{reason}. Name a new folder inside it") }
 
-fn explain_save(cause: error.Error, to: Path) -> Failure {
-  // The disk can still fail after the whole set is in place, as it makes the new name durable.
-  if cause.code == "other" and (io.exists("{to}/cover.svg") catch _ { false }) {
-    return :failed_after_saving(
-      "the pages were saved, but may not survive a power cut: {cause.detail()}"
-    )
-  }
-
-  // It's another user's folder, a disk's top, in a read-only folder, or was filled after we looked.
-  is_there = io.exists(to) catch _ { false }
-  if is_there and cause.code is "exists" | "denied" | "cross_device" | "read_only" {
-    return cannot_replace("the folder isn't empty, or can't be replaced")
-  }
-
-  // It's a broken link.
-  if cause.code == "exists" {
-    return cannot_save("the folder isn't empty, or can't be replaced. Name a new one")
-  }
-
-  cannot_save("{cause.detail()}")
+// This only chooses the words for a failure, so a second failure mustn't take that one's place.
+fn can_see(path: Path) -> Bool {
+  io.exists(path) catch _ { false }
 }
 
 // Returns the path that the finished folder will be renamed to. A link or "." can't be renamed
@@ -120,12 +118,14 @@ fn save_sheets(to: Path, given: Plan, fitted: Frame, size: PageSize, pages: [Pag
 // The folder that takes an empty one's place can't be given its group and permissions.
 type RightsNotKept {}
 
+const special_bits = 0o7000  // setuid, setgid and sticky
+
 // The library gives the draft the empty folder's permissions, less the umask, but not its group, or
 // its setgid and sticky bits. This comes before any sheet, so that they can inherit the group.
 fn keep_rights(to: Path, empty: Metadata) {
   draft = open_draft(to)
   made = file_details.metadata_of(draft)
-  mode = empty.mode & (made.mode | 0o7000)
+  mode = empty.mode & (made.mode | special_bits)
   if made.group == empty.group and made.mode == mode { return }
   file_details.set_metadata(draft, mode: mode, group: empty.group)
 
