@@ -6,7 +6,7 @@ import ./fitting
 import ./frame { Frame }
 import ./notes
 import ./paging { PageSize }
-import ./plan
+import ./plan { Plan }
 import ./report { Failure }
 import ./saving
 
@@ -33,7 +33,7 @@ fn holds_plan(path: Path, plan_bytes: [u8]) -> Bool {
   found.kind is :file and 0 < found.size == plan_bytes.size and io.read(path) == plan_bytes
 }
 
-fn read_plan(options: Options) -> plan.Plan {
+fn read_plan(options: Options) -> Plan {
   bytes = io.reader_or_stdin(options.plan?.path()).read_all() catch e {
     fail Failure.bad_input("{e}")
   }
@@ -50,34 +50,37 @@ fn read_plan(options: Options) -> plan.Plan {
   }
 }
 
-fn warn_of_left_out(given: plan.Plan, fitted: Frame) {
+fn warn_of_left_out(given: Plan, fitted: Frame) {
   for index, border in given.borders {
     words = notes.left_out(fitted, index) else continue
     report.say("{border.name}: {words}")
   }
 }
 
-fn run(options: Options) {
-  // What's drawn is the frame that was fitted to this plan.
-  claim before drawing.draw(drawn_plan, drawn_frame) {
-    last read_plan returned wanted
-      and wanted == drawn_plan
-      and last fitting.fit(verse, cloth, borders) returned fitted
-      and verse == wanted.verse
-      and cloth == wanted.cloth
-      and borders == wanted.borders
-      and fitted == drawn_frame
+fn write_chart(options: Options, given: Plan, fitted: Frame) {
+  if options.pages is some(folder) {
+    saving.save_pages(folder.path(), given, fitted, options.page_size else paging.default_size)
+  } else {
+    svg = drawing.draw(given, fitted)
+    io.save_or_print(options.out?.path(), add => add(svg)) catch e { fail cannot_write(e) }
   }
+}
 
-  claim before saving.save_pages(_, drawn_plan, drawn_frame, _) {
-    last read_plan returned wanted
-      and wanted == drawn_plan
-      and last fitting.fit(verse, cloth, borders) returned fitted
-      and verse == wanted.verse
-      and cloth == wanted.cloth
-      and borders == wanted.borders
-      and fitted == drawn_frame
-  }
+// Whether these are the plan that was read, and the frame that was fitted to it.
+spec fn were_read_and_fitted(drawn_plan: Plan, drawn_frame: Frame) -> Bool {
+  last read_plan returned wanted
+    and wanted == drawn_plan
+    and last fitting.fit(verse, cloth, borders) returned fitted
+    and verse == wanted.verse
+    and cloth == wanted.cloth
+    and borders == wanted.borders
+    and fitted == drawn_frame
+}
+
+fn run(options: Options) {
+  // What's drawn, on one sheet or as pages, is the frame that was fitted to this plan.
+  claim before drawing.draw(given, fitted) { were_read_and_fitted(given, fitted) }
+  claim before saving.save_pages(_, given, fitted, _) { were_read_and_fitted(given, fitted) }
 
   given = read_plan(options)
   fitted = fitting.fit(given.verse, given.cloth, given.borders) catch e {
@@ -86,22 +89,11 @@ fn run(options: Options) {
     )
   }
 
-  if options.pages is some(folder) {
-    saving.save_pages(
-      folder.path(),
-      given,
-      fitted,
-      options.page_size else paging.default_size,
-    ) catch e {
-      if e is :failed_after_saving(_) { warn_of_left_out(given, fitted) }
-      fail e
-    }
-  } else {
-    svg = drawing.draw(given, fitted)
-    io.save_or_print(options.out?.path(), add => add(svg)) catch e { fail cannot_write(e) }
-  }
-
+  // Pages that were saved may be stitched from, so a failure after that waits for the warnings.
+  var late_failure: Text? = none
+  write_chart(options, given, fitted) catch :failed_after_saving(message) { late_failure = message }
   warn_of_left_out(given, fitted)
+  if late_failure is some(message) { fail Failure.failed_after_saving(message) }
 }
 
 fn main() -> u8 {
