@@ -96,7 +96,7 @@ fn run(options: Options) {
   if late_failure is some(message) { fail Failure.failed_after_saving(message) }
 }
 
-fn main() -> u8 {
+pub fn main() -> u8 {
   options = cli.read<Options>("framefit") catch e { return cli.report(e) }
   run(options) catch failure { return failure.report() }
   0

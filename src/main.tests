@@ -5,19 +5,12 @@ import server/scenarios {
   write_file,
 }
 import ./cover
+import ./end_to_end/machine {
+  all_paths, expect_refused, make_folder, on_machine, one_page, refusal, roomy, small, with_tool,
+}
 import ./page_sheet
 import ./reading { between, tags }
 import ./sketch { read_and_fit, ring, two_rings }
-
-const small = "verse 3 x 1\ncloth 5 x 3\nthread r red\ngap 0\nband\n r\n"
-
-fn with_tool(scene: fn()) {
-  scenarios.run(main, autostart: false, files: [("plan", small), ("old.svg", "old")], scene)
-}
-
-fn refusal(exit_code: u8, message: Str) -> CommandResult {
-  CommandResult { exit_code, stderr: "framefit: {message}\n" }
-}
 
 test "prints the chart, or saves it" with scenarios {
   with_tool(() => {
@@ -53,11 +46,9 @@ test "a plan that can't be used is refused" with scenarios {
 
 test "the chart never overwrites the plan, however it's given and by any name" with scenarios {
   with_tool(() => {
-    main_host().edit_disk(disk => {
-      with Fs, Disk, FileInfo, FileControl = edit disk {
-        file_details.make_symlink("plan", "link")
-        file_details.make_hard_link("plan", "twin")
-      }
+    on_machine(() => {
+      file_details.make_symlink("plan", "link")
+      file_details.make_hard_link("plan", "twin")
     })
 
     names = ["plan", "./plan", "/here/plan", "link", "twin"]
@@ -96,11 +87,9 @@ test "a path that's no good is blamed on the chart or on the plan, whichever it 
     with scenarios {
   with_tool(() => {
     write_file("locked/file", "old")
-    main_host().edit_disk(disk => {
-      with Fs, Disk, FileInfo, FileControl = edit disk {
-        file_details.chmod("locked", 0)
-        file_details.make_symlink("loop", "loop")
-      }
+    on_machine(() => {
+      file_details.chmod("locked", 0)
+      file_details.make_symlink("loop", "loop")
     })
 
     path = each("locked/file", "missing/file", "plan/file", "locked", "loop", "a".repeat(300))
@@ -118,25 +107,11 @@ test "a path that's no good is blamed on the chart or on the plan, whichever it 
 test "a folder that can't be entered exits with 3, as the plan isn't at fault" with scenarios {
   with_tool(() => {
     write_file("locked/chart.svg", "old")
-    main_host().edit_disk(disk => {
-      with Fs, Disk, FileInfo, FileControl = edit disk { file_details.chmod("locked", 0) }
-    })
-
+    on_machine(() => file_details.chmod("locked", 0))
     expect run_command("plan -o locked/chart.svg")
       == refusal(3, "couldn't write the chart: \"locked/chart.svg\": access is denied")
   })
 }
-
-// Expects that `text` is refused with `message`, and that no chart is printed, saved or replaced.
-fn expect_refused(text: Str, message: Str) {
-  write_file("slipped", text)
-  expect run_command("", input: text) == refusal(2, message)
-  expect run_command("slipped -o chart.svg") == refusal(2, message)
-  expect run_command("slipped -o old.svg") == refusal(2, message)
-  expect read_file("chart.svg") is none and read_file("old.svg") == "old"
-}
-
-const roomy = "verse 20 x 14\ncloth 80 x 80\n"
 
 test "a row that starts with # and isn't indented is refused" with scenarios {
   with_tool(() => {
@@ -186,16 +161,6 @@ test "a row that's indented unlike the first of its band is refused" with scenar
   })
 }
 
-// Returns the path of every file and folder on the disk, even hidden ones. A simulated machine
-// starts with a folder named data.
-fn all_paths() -> Text {
-  main_host().edit_disk(disk => (disk.files.keys() + disk.folders.keys()).sorted().join(" "))
-}
-
-fn make_folder(folder: Str) {
-  main_host().edit_disk(disk => { disk.folders[folder] = true })
-}
-
 const wedding: [u8] = embed "../examples/wedding.txt"
 
 test "the wedding chart is saved as six pages, which a second run leaves alone" with scenarios {
@@ -239,12 +204,9 @@ test "each file holds its own sheet, at the size that was asked for" with scenar
 test "an empty folder is filled, by whatever name" with scenarios {
   with_tool(() => {
     make_folder("out")
-    main_host().edit_disk(disk => {
-      with Fs, Disk, FileInfo, FileControl = edit disk { file_details.make_symlink("out", "link") }
-    })
-
+    on_machine(() => file_details.make_symlink("out", "link"))
     expect run_command("plan --pages {each("out", "out/", "out/.", "/here/out", "link")}")
-      == CommandResult { stdout: "page 1: columns 1-5, rows 1-3: r 12\n1 page: r 12\n" }
+      == one_page
     expect all_paths() == "data old.svg out out/cover.svg out/page-001.svg plan"
   })
 }
@@ -292,10 +254,7 @@ test "pages fail for the command, the plan, their number and the folder, in that
 
 test "pages don't replace a file or a broken link, or make a missing parent" with scenarios {
   with_tool(() => {
-    main_host().edit_disk(disk => {
-      with Fs, Disk, FileInfo, FileControl = edit disk { file_details.make_symlink("gone", "link") }
-    })
-
+    on_machine(() => file_details.make_symlink("gone", "link"))
     refused = run_command("plan --pages {each("plan", "plan/out", "link", "missing/out", ".")}")
     expect refused.exit_code == 3 and refused.stdout == ""
     expect refused.stderr.starts_with("framefit: couldn't save the pages: ")
@@ -556,8 +515,9 @@ fn plan_of_single_stitches(across: Int, down: Int, bands: [LongBand]) -> (Text, 
   (text, drawn)
 }
 
-// Returns the fifth line of each band's notes, and expects no more than that.
-fn fifth_notes(svg: Str) -> List<Text?> {
+// Returns the line about left-out stitches from each band's notes, if it has one. That's the only
+// line that may follow the usual four.
+fn left_out_notes(svg: Str) -> List<Text?> {
   between(svg, "from the verse outward<", "</g>").split_text(">Number ").list()[1..].map(band => {
     lines = tags(band, "text x='16'")
     expect lines.size is 4 | 5
@@ -583,10 +543,10 @@ test "each stitch that's drawn is on the chart, or else counted as left out" (
     }
 
     expect printed.exit_code == 0 and printed.stderr == warnings
-    expect fifth_notes(printed.stdout) == expected
+    expect left_out_notes(printed.stdout) == expected
     saved = run_command("--pages out", input)
     expect saved.exit_code == 0 and saved.stderr == warnings
-    expect fifth_notes(read_file("out/cover.svg") else panic("it was saved")) == expected
+    expect left_out_notes(read_file("out/cover.svg") else panic("it was saved")) == expected
   })
 }
 
@@ -594,25 +554,20 @@ test "each stitch that's drawn is on the chart, or else counted as left out" (
 data Rights { group: Int, mode: Int }
 
 fn rights_of(path: Path) -> Rights {
-  main_host().edit_disk(disk => {
-    with Fs, Disk, FileInfo, FileControl = edit disk {
-      found = file_details.metadata(path, true) else panic("it's there")
-      Rights { group: found.group, mode: found.mode }
-    }
+  on_machine(() => {
+    found = file_details.metadata(path, true) else panic("it's there")
+    Rights { group: found.group, mode: found.mode }
   })
 }
 
 fn set_rights(path: Path, rights: Rights, user: Int = 0) {
-  main_host().edit_disk(disk => {
-    with Fs, Disk, FileInfo, FileControl = edit disk {
-      file_details.chown(path, user, rights.group)
-      file_details.chmod(path, rights.mode)
-    }
+  on_machine(() => {
+    file_details.chown(path, user, rights.group)
+    file_details.chmod(path, rights.mode)
   })
 }
 
 const shared_folder = Rights { group: 100, mode: 0o2770 }
-const one_page = CommandResult { stdout: "page 1: columns 1-5, rows 1-3: r 12\n1 page: r 12\n" }
 
 test "a shared folder stays its group's, and so are the sheets in it" with scenarios {
   with_tool(() => {
@@ -715,7 +670,7 @@ test "whatever fails, a shared folder is never another group's" with scenarios {
   with_tool(() => {
     make_folder("out")
     set_rights("out", Rights { ..shared_folder, mode: 0o3750 })
-    main_host().run_function(() => io.sync_all([".", "out"]))
+    on_machine(() => io.sync_all([".", "out"]))
     (step, is_power_cut) = (each(0..25), each(false, true))
     main_host().edit_disk(disk => {
       if is_power_cut { disk.power_loss_after = step } else { disk.failing_changes = [step] }
