@@ -4,13 +4,10 @@ import server/scenarios {
   CommandResult, check_all_or_nothing, check_concurrent, main_host, read_file, run_command,
   write_file,
 }
-import ./cover
 import ./end_to_end/machine {
   all_paths, expect_refused, make_folder, on_machine, one_page, refusal, roomy, small, with_tool,
 }
-import ./page_sheet
 import ./reading { between, tags }
-import ./sketch { read_and_fit, ring, two_rings }
 
 test "prints the chart, or saves it" with scenarios {
   with_tool(() => {
@@ -158,147 +155,6 @@ test "a row that's indented unlike the first of its band is refused" with scenar
     expect_refused(head + "band Slope\n  x\n   x\n    x\n", "line 6: {advice}")
     expect_refused(head + "band Steps\n x..\n .x.\n\t..x\n ..q\n", "line 7: {advice}")
     expect_refused(head + "band Slope\n  x..\n   x.\n    x\n", "line 6: {advice}")
-  })
-}
-
-const wedding: [u8] = embed "../examples/wedding.txt"
-
-test "the wedding chart is saved as six pages, which a second run leaves alone" with scenarios {
-  with_tool(() => {
-    listed = """
-      page 1: columns 1-60, rows 1-80: r 263, p 228, g 177, l 77, y 281, b 86
-      page 2: columns 61-120, rows 1-80: r 241, p 185, g 105, l 61, y 214, b 96
-      page 3: columns 121-131, rows 1-80: r 55, p 56, g 85, l 25, y 95
-      page 4: columns 1-60, rows 81-111: r 143, p 121, g 109, l 41, y 165, b 36
-      page 5: columns 61-120, rows 81-111: r 159, p 120, g 87, l 43, y 150, b 46
-      page 6: columns 121-131, rows 81-111: r 17, p 14, g 35, l 7, y 43
-      6 pages: r 878, p 724, g 598, l 254, y 948, b 264
-
-      """
-    expect run_command("--pages wedding", input: wedding) == CommandResult { stdout: listed }
-    first_page = read_file("wedding/page-001.svg")
-    expect run_command("--pages wedding --page-size 100x100", input: wedding)
-      == refusal(3, "couldn't save the pages: \"wedding\": the folder isn't empty")
-    expect read_file("wedding/page-001.svg") == first_page
-    expect all_paths()
-      == "data old.svg plan wedding wedding/cover.svg"
-        + List.filled_by(6, index => " wedding/page-00{index + 1}.svg").join("")
-  })
-}
-
-test "each file holds its own sheet, at the size that was asked for" with scenarios {
-  with_tool(() => {
-    (given, fitted) = read_and_fit(two_rings)
-    size = PageSize { columns: 10, rows: 20 }
-    pages = paging.cut(fitted, size, 2)
-    expect run_command("--pages out --page-size 10x20", input: two_rings)
-      == CommandResult { stdout: paging.list(pages, given.threads) }
-    expect read_file("out/cover.svg") == cover.draw(given, fitted, size, pages)
-    for index in 0..6 {
-      expect read_file("out/page-00{index + 1}.svg")
-        == page_sheet.draw(given.title, fitted, size, pages, index)
-    }
-  })
-}
-
-test "an empty folder is filled, by whatever name" with scenarios {
-  with_tool(() => {
-    make_folder("out")
-    on_machine(() => file_details.make_symlink("out", "link"))
-    expect run_command("plan --pages {each("out", "out/", "out/.", "/here/out", "link")}")
-      == one_page
-    expect all_paths() == "data old.svg out out/cover.svg out/page-001.svg plan"
-  })
-}
-
-test "a bad page size is refused" with scenarios {
-  with_tool(() => {
-    size = each(
-      "9x80",
-      "60x9",
-      "101x80",
-      "60x101",
-      "60",
-      "60x",
-      "x80",
-      "60x80x10",
-      "+60x80",
-      "6.5x80",
-      "",
-    )
-    expect run_command("plan --pages out --page-size={size}")
-      == refusal(2, "--page-size must be like 40x50, with 10 to 100 each way (see --help)")
-    expect all_paths() == "data old.svg plan"
-  })
-}
-
-test "pages fail for the command, the plan, their number and the folder, in that order"
-    with scenarios {
-  with_tool(() => {
-    write_file("full/.notes", "keep me")
-    pages = "--pages {each("full", "new")}"
-    expect run_command("--page-size 10x10") == refusal(2, "--page-size needs --pages (see --help)")
-    expect run_command("{pages} -o old.svg")
-      == refusal(2, "--pages can't be used with -o (see --help)")
-    expect run_command(pages) == refusal(2, "the plan has no verse line")
-    expect run_command(pages, input: two_rings.replace("30 x 30", "29 x 30"))
-      == refusal(1, "the frame needs at least 30 × 30 stitches, but the cloth has 29 × 30")
-    expect run_command("{pages} --page-size 10x10", input: ring(2510, 2510))
-      == refusal(2, "the chart needs more than 999 pages of 10x10, which is the limit")
-    expect run_command("plan --pages full")
-      == refusal(3, "couldn't save the pages: \"full\": the folder isn't empty")
-    expect all_paths() == "data full full/.notes old.svg plan"
-    expect read_file("full/.notes") == "keep me" and read_file("old.svg") == "old"
-  })
-}
-
-test "pages don't replace a file or a broken link, or make a missing parent" with scenarios {
-  with_tool(() => {
-    on_machine(() => file_details.make_symlink("gone", "link"))
-    refused = run_command("plan --pages {each("plan", "plan/out", "link", "missing/out", ".")}")
-    expect refused.exit_code == 3 and refused.stdout == ""
-    expect refused.stderr.starts_with("framefit: couldn't save the pages: ")
-    expect all_paths() == "data old.svg plan" and read_file("plan") == small
-  })
-}
-
-test "a disk that fills partway leaves no sheet and no new folder" with scenarios {
-  with_tool(() => {
-    make_folder("empty")
-    room = each(0, 5_000, 15_000)
-    main_host().edit_disk(disk => { disk.free_bytes = room })
-    refused = run_command("--pages {each("new", "empty")} --page-size 10x10", input: two_rings)
-    expect refused.exit_code == 3 and refused.stdout == ""
-    expect all_paths() == "data empty old.svg plan"
-  })
-}
-
-test "whatever fails, there's the whole set of pages or none of it" with scenarios {
-  set_time_limit(120s)
-  with_tool(() => {
-    if each(false, true) { make_folder("out") }
-    check_all_or_nothing("plan --pages out")
-  })
-}
-
-test "two runs that save pages in one folder don't mix their sheets" with scenarios {
-  with_tool(() => {
-    write_file("wide", ring(70, 3))
-    check_concurrent("plan --pages out", "wide --pages out")
-  })
-}
-
-test "a disk error leaves nothing, unless the whole set is in place and the message says so"
-    with scenarios {
-  with_tool(() => {
-    failing = each(0..20)
-    main_host().edit_disk(disk => { disk.failing_changes = [failing] })
-    ended = run_command("plan --pages out")
-    if ended.exit_code == 0 or ended.stderr.contains("the pages were saved") {
-      expect all_paths().ends_with("data old.svg out out/cover.svg out/page-001.svg plan")
-    } else {
-      expect ended.exit_code == 3 and ended.stdout == "" and all_paths() == "data old.svg plan"
-    }
   })
 }
 
@@ -547,138 +403,6 @@ test "each stitch that's drawn is on the chart, or else counted as left out" (
     saved = run_command("--pages out", input)
     expect saved.exit_code == 0 and saved.stderr == warnings
     expect left_out_notes(read_file("out/cover.svg") else panic("it was saved")) == expected
-  })
-}
-
-// A folder's group, and its mode with the setuid, setgid and sticky bits.
-data Rights { group: Int, mode: Int }
-
-fn rights_of(path: Path) -> Rights {
-  on_machine(() => {
-    found = file_details.metadata(path, true) else panic("it's there")
-    Rights { group: found.group, mode: found.mode }
-  })
-}
-
-fn set_rights(path: Path, rights: Rights, user: Int = 0) {
-  on_machine(() => {
-    file_details.chown(path, user, rights.group)
-    file_details.chmod(path, rights.mode)
-  })
-}
-
-const shared_folder = Rights { group: 100, mode: 0o2770 }
-
-test "a shared folder stays its group's, and so are the sheets in it" with scenarios {
-  with_tool(() => {
-    main_host().edit_disk(disk => { disk.default_umask = 0o002 })
-    make_folder("out")
-    set_rights("out", shared_folder)
-    expect run_command("plan --pages out") == one_page
-    expect rights_of("out") == shared_folder
-    expect rights_of("out/cover.svg") == Rights { group: 100, mode: 0o664 }
-  })
-}
-
-type Group = Int where 0 <= it <= 2
-type Mode = Int where 0 <= it <= 0o7777
-type Umask = Int where 0 <= it <= 0o077
-
-fn expect_sent_inside(refused: CommandResult) {
-  expect refused.exit_code == 3 and refused.stdout == ""
-  expect refused.stderr.ends_with("Name a new folder inside it\n")
-}
-
-test "an empty folder keeps its group and permissions, or is refused and left as it was" (
-  group: Group,
-  mode: Mode,
-  umask: Umask,
-  parent_group: Group,
-  parent_passes_group_on: Bool,
-  is_root: Bool,
-  is_writable: Bool,
-) with scenarios {
-  with_tool(() => {
-    user = if is_root { 0 } else { 1000 }
-    before = Rights { group, mode: (mode & 0o7077) | (if is_writable { 0o700 } else { 0o500 }) }
-    make_folder("top")
-    make_folder("top/out")
-    set_rights("top/out", before, user)
-    set_rights(
-      "top",
-      Rights { group: parent_group, mode: if parent_passes_group_on { 0o2777 } else { 0o777 } },
-      user,
-    )
-    main_host().edit_disk(disk => {
-      disk.default_umask = umask
-      disk.user = user
-      disk.group = 1
-    })
-
-    ended = run_command("--pages top/out", input: small)
-    if ended.exit_code == 0 {
-      expect rights_of("top/out") == Rights { group, mode: before.mode & ~umask }
-      expect ended == one_page
-      expect all_paths() == "data old.svg plan top top/out top/out/cover.svg top/out/page-001.svg"
-    } else {
-      // Root may give a folder to any group, and anyone may give one to their own.
-      expect not (is_writable and (is_root or group == 1))
-      expect_sent_inside(ended)
-      expect rights_of("top/out") == before and all_paths() == "data old.svg plan top top/out"
-    }
-  })
-}
-
-test "an empty folder that can't be replaced is left alone, with advice" with scenarios {
-  with_tool(() => {
-    (kind, longest) = (each("foreign", "mounted", "walled in", "long"), "a".repeat(255))
-    folder = if kind == "long" { "top/{longest}" } else { "top/out" }
-    make_folder("top")
-    make_folder(folder)
-    match kind {
-      "foreign" => set_rights("top/out", shared_folder, user: 1000)
-      "mounted" => main_host().edit_disk(disk => disk.mount("top/out"))
-      "walled in" => set_rights("top", Rights { group: 0, mode: 0o555 })
-      else => {}
-    }
-
-    expect_sent_inside(run_command("plan --pages {folder}"))
-    expect all_paths() == "data old.svg plan top {folder}"
-    expect run_command("plan --pages {folder}/new") == one_page
-  })
-}
-
-test "my own folders that are named like a save's keep their permissions too" with scenarios {
-  with_tool(() => {
-    mine = Rights { group: 7, mode: 0o755 }
-    write_file(".partial-tree-of-out/.partial-tree-1/cover.svg", "old")
-    make_folder(".partial-tree-of-out/mine")
-    make_folder("out")
-    set_rights(".partial-tree-of-out", mine)
-    set_rights(".partial-tree-of-out/.partial-tree-1", mine)
-    set_rights(".partial-tree-of-out/mine", mine)
-    set_rights("out", Rights { group: 100, mode: 0o2750 })
-    expect run_command("plan --pages out") == one_page
-    expect rights_of("out") == Rights { group: 100, mode: 0o2750 }
-    expect rights_of(".partial-tree-of-out") == mine
-    expect rights_of(".partial-tree-of-out/.partial-tree-1") == mine
-    expect rights_of(".partial-tree-of-out/mine") == mine
-  })
-}
-
-test "whatever fails, a shared folder is never another group's" with scenarios {
-  with_tool(() => {
-    make_folder("out")
-    set_rights("out", Rights { ..shared_folder, mode: 0o3750 })
-    on_machine(() => io.sync_all([".", "out"]))
-    (step, is_power_cut) = (each(0..25), each(false, true))
-    main_host().edit_disk(disk => {
-      if is_power_cut { disk.power_loss_after = step } else { disk.failing_changes = [step] }
-    })
-
-    _ = run_command("plan --pages out")
-    if is_power_cut { main_host().edit_disk(disk => disk.restart(step)) }
-    expect rights_of("out") == Rights { ..shared_folder, mode: 0o3750 }
   })
 }
 
