@@ -1,14 +1,7 @@
-import ./frame { Frame }
-import ./sketch { SmallStrip, isolated_in_corner, strip_of }
+import ./sketch { SmallStrip, isolated_in_corner, one_band, strip_of }
 import ./strip { ThreadId }
 
 type Length = Int where 1 <= it <= 12
-
-fn band(strip: Strip, cut: Cut, opening: Extent) -> Frame {
-  var frame = Frame.new(opening, opening)
-  frame.add(strip, cut, Extent { across: 0, down: 0 })
-  frame
-}
 
 test "the flaws of a corner are those of the stitched band" (
   small: SmallStrip,
@@ -17,7 +10,7 @@ test "the flaws of a corner are those of the stitched band" (
 ) {
   strip = small.strip()
   for corner in try_all(strip).corners {
-    stitched = band(strip, corner.cut, Extent { across, down })
+    stitched = one_band(strip, corner.cut, Extent { across, down })
     expect corner.flaws.isolated == isolated_in_corner(stitched)
   }
 }
@@ -81,7 +74,7 @@ test "the counts and seams in the notes are those of the stitched band" (
   height = strip.height()
   trials = try_all(strip)
   for corner in trials.corners {
-    stitched = band(strip, corner.cut, Extent { across: 2 * strip.period() + extra, down: 3 })
+    stitched = one_band(strip, corner.cut, Extent { across: 2 * strip.period() + extra, down: 3 })
     length = stitched.size().across
     var at_corner = Flaws {}, at_middle = Flaws {}
     for y in 0..height {

@@ -4,7 +4,7 @@ import ./cover
 import ./fitting { Border, Gap }
 import ./paging
 import ./reading { between, number }
-import ./sketch { SmallStrip }
+import ./sketch { SmallStrip, read_and_fit }
 import ./strip { Direction }
 
 // Returns the name of the symbol on each square of the grid that has one.
@@ -31,8 +31,8 @@ fn key_of(svg: Str) -> Map<Text, Int> {
 }
 
 fn drawn(text: Str) -> Text {
-  given = plan.parse(text)
-  draw(given, fitting.fit(given.verse, given.cloth, given.borders))
+  (given, fitted) = read_and_fit(text)
+  draw(given, fitted)
 }
 
 const sample = "verse 3x1\ncloth 5x3\nthread u blue Unused\nthread r red Ruby\ngap 0\nband\n r\n"
@@ -180,8 +180,7 @@ fn rainbow(colors: [Text], unused: [Int]) -> Text {
 // Expects each square of the chart to show its own thread's color, and to lead to its name and
 // total in the key. No two threads may have the same mark, even on a printer with only black ink.
 fn expect_rainbow(colors: [Text], unused: [Int]) {
-  given = plan.parse(rainbow(colors, unused))
-  fitted = fitting.fit(given.verse, given.cloth, given.borders)
+  (given, fitted) = read_and_fit(rainbow(colors, unused))
   svg = draw(given, fitted)
   var counted = Map<Text, Int>(), owners = Map<Text, Int>()
   for (x, y), symbol in symbols_on(svg) {

@@ -1,10 +1,8 @@
 import ./corners { Corner }
 import ./mirror { Flaws }
 import ./plan
-import ./sketch { SmallStrip, isolated_in_corner, strip_of }
+import ./sketch { SmallStrip, extent, isolated_in_corner, one_band, strip_of }
 import ./strip { Cut, Direction }
-
-fn extent(across: Size, down: Size) -> Extent { Extent { across, down } }
 
 fn border_of(picture: Str, least: Size, most: Size) -> Border {
   Border { name: "", strip: strip_of(picture), gap: Gap { least, most } }
@@ -185,8 +183,7 @@ test "a corner has no isolated stitch if any cut would stitch one like that" (
   fitted = fit(verse, tightest_size(verse, [border]).with_border(extent(slack, slack)), [border])
   for column in 0..border.strip.period() {
     for direction in Direction.all {
-      var other = Frame.new(verse, verse)
-      other.add(border.strip, Cut { column, direction }, extent(small.least, small.least))
+      other = one_band(border.strip, Cut { column, direction }, verse, gap: small.least)
       if isolated_in_corner(other) == 0 { expect isolated_in_corner(fitted) == 0 }
     }
   }

@@ -1,7 +1,5 @@
-import ./sketch { SmallStrip, letter_of, strip_of }
+import ./sketch { SmallStrip, extent, letter_of, strip_of }
 import ./strip { Direction }
-
-fn extent(across: Size, down: Size) -> Extent { Extent { across, down } }
 
 fn Frame.picture(self) -> List<Text> {
   size = @size()

@@ -1,7 +1,5 @@
-import ./sketch { strip_of }
+import ./sketch { extent, one_band, strip_of }
 import ./strip { Cut }
-
-fn extent(across: Size, down: Size) -> Extent { Extent { across, down } }
 
 test "tells the gaps, the mirror, the repeats and the flaws" {
   var frame = Frame.new(extent(3, 1), extent(3, 1))
@@ -47,7 +45,6 @@ test "tells the flaws that are left in a corner, each by its own name" {
     ("bbbbb aaa.. .....", "1 stray stitch, 1 broken motif"),
     (".a... ..... .....", "1 isolated stitch"),
   )
-  var frame = Frame.new(extent(9, 9), extent(9, 9))
-  frame.add(strip_of(picture), Cut { column: 1, direction: :rightward }, extent(0, 0))
+  frame = one_band(strip_of(picture), Cut { column: 1, direction: :rightward }, extent(9, 9))
   expect about_band(frame, 0)[1] == "Corners: mirrored at column 2, reading rightward; {words}"
 }

@@ -1,5 +1,4 @@
-import ./frame { Frame }
-import ./sketch { SmallStrip, isolated_in_corner, letter_of, strip_of }
+import ./sketch { SmallStrip, extent, isolated_in_corner, one_band, strip_of, text_of }
 import ./strip { Cut }
 
 const example = """
@@ -54,6 +53,10 @@ fn expect_mistake(lines: Str, line: Int?, words: Str) {
   }
 
   panic("the plan was accepted")
+}
+
+fn has_no_stitches(strip: Strip) -> Bool {
+  strip.rows.all(row => row.all(square => square is none))
 }
 
 test "a mistake in a setting is reported with its line" {
@@ -132,26 +135,19 @@ test "a corner needs a band of its own" {
   expect_mistake("band\n r\ncorner 1\n r", 5, "has to follow a band")
 }
 
-// Returns the number of isolated stitches in a corner that's really stitched at this cut.
-fn isolated_at(strip: Strip, column: Int, direction: Direction) -> Int {
-  verse = Extent { across: 3, down: 3 }
-  var stitched = Frame.new(verse, verse)
-  stitched.add(strip, Cut { column, direction }, verse)
-  isolated_in_corner(stitched)
-}
-
 test "a corner is granted, unless it has an isolated stitch that another would avoid" (
   small: SmallStrip,
   direction: Direction?,
 ) {
   strip = small.strip()
-  rows = strip.rows.map(row => " {row.map(square => letter_of(square)).join("")}\n").join("")
-  if strip.rows.all(row => row.all(square => square is none)) { return }
+  rows = strip.rows.map(row => " {text_of(row)}\n").join("")
+  if has_no_stitches(strip) { return }
 
   var sound = List<Cut>()
   for column in 0..strip.period() {
     for way in Direction.all {
-      if isolated_at(strip, column, way) == 0 { sound.push(Cut { column, direction: way }) }
+      cut = Cut { column, direction: way }
+      if isolated_in_corner(one_band(strip, cut, extent(3, 3), gap: 3)) == 0 { sound.push(cut) }
     }
   }
 
@@ -202,11 +198,9 @@ test "any plan that's written out reads back the same" (
     strip = small.strip()
     gap = Gap { least: min(one_end, other_end), most: max(one_end, other_end) }
     text.add("gap {gap.least}-{gap.most}\nband Number {index}\n")
-    for row in strip.rows {
-      text.add("  {row.map(square => letter_of(square)).join("")}\n")
-    }
+    for row in strip.rows { text.add("  {text_of(row)}\n") }
 
-    if strip.rows.all(row => row.all(square => square is none)) {
+    if has_no_stitches(strip) {
       expect parse(text) fails Mistake {
         message: "this band has no stitches. Indent its rows below it",
         ..,
@@ -263,7 +257,7 @@ fn expect_read_as_drawn(bands: [(SmallStrip, [Typing; 5])], first_careless: Int)
     first_indent = if typings[0].indent is :forgotten { "    " } else { typings[0].indent.typed }
     for index, row in strip.rows {
       typing = typings[index]
-      picture = row.map(square => letter_of(square)).join("").replace("a", "#")
+      picture = text_of(row).replace("a", "#")
       typed = picture + typing.ending.typed
       text.add(typing.aside.typed)
       line = text.count("\n") + 1
@@ -275,7 +269,7 @@ fn expect_read_as_drawn(bands: [(SmallStrip, [Typing; 5])], first_careless: Int)
       if indent != first_indent { faulty_lines.push(line) }
     }
 
-    if strip.rows.all(row => row.all(square => square is none)) { faulty_lines.push(band_line) }
+    if has_no_stitches(strip) { faulty_lines.push(band_line) }
   }
 
   plan = parse(text) catch mistake {

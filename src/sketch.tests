@@ -4,6 +4,8 @@ import ./frame { Extent, Frame }
 import ./plan { Plan }
 import ./strip { Cut, Strip, ThreadId }
 
+pub fn extent(across: Size, down: Size) -> Extent { Extent { across, down } }
+
 // Makes a strip from rows with spaces between them. "." is empty, "a" is thread 0, and so on.
 pub fn strip_of(picture: Str) -> Strip {
   Strip { rows: picture.words().map(row => row.bytes.map(letter => thread_of(letter))) }
@@ -16,6 +18,9 @@ fn thread_of(letter: u8) -> ThreadId? {
 pub fn letter_of(thread: ThreadId?) -> Text {
   if thread is some(id) { "{Char(u8(id) + 'a')}" } else { "." }
 }
+
+// Writes a row as `strip_of` reads it.
+pub fn text_of(row: [ThreadId?]) -> Text { row.map(square => letter_of(square)).join("") }
 
 pub type Square = empty | red | green
 
@@ -34,6 +39,13 @@ fn Square.thread(self) -> ThreadId? {
     :red => 0
     :green => 1
   }
+}
+
+// Returns a frame with just this band, `gap` from the verse on all four sides.
+pub fn one_band(strip: Strip, cut: Cut, verse: Extent, gap: Size = 0) -> Frame {
+  var frame = Frame.new(verse, verse)
+  frame.add(strip, cut, extent(gap, gap))
+  frame
 }
 
 // Looks at the stitched top left corner of a frame that has one band, and counts the stitches that
