@@ -23,6 +23,33 @@ const example = """
     #
   """
 
+const every_setting = [
+  "title Ours", "verse 9x9", "cloth 99x99", "thread g green", "gap 2", "corner 1",
+]
+
+// Expects the mistake that follows from adding `lines`, as lines 2 and on, after one thread.
+fn expect_mistake(lines: Str, line: Int?, words: Str) {
+  _ = parse("thread r red\n{lines}") catch mistake {
+    expect mistake.line == line
+    expect mistake.message.contains(words)
+    return
+  }
+
+  panic("the plan was accepted")
+}
+
+fn has_no_stitches(strip: Strip) -> Bool {
+  strip.rows.all(row => row.all(square => square is none))
+}
+
+// Every text of up to `count` of these pieces.
+fn texts_of(pieces: [Str], count: Int) -> List<Text> {
+  if count == 0 { return [""] }
+  [""] + texts_of(pieces, count - 1).flat_map(rest => pieces.map(first => first + rest))
+}
+
+// A whole plan
+
 test "reads every part of a plan" {
   plan = parse(example)
   expect plan.title == "Anna & Tom"
@@ -44,20 +71,53 @@ test "a plan saved on Windows reads the same" {
   expect parse("\u{feff}" + example.replace("\n", "\r\n")) == parse(example)
 }
 
-// Expects the mistake that follows from adding `lines`, as lines 2 and on, after one thread.
-fn expect_mistake(lines: Str, line: Int?, words: Str) {
-  _ = parse("thread r red\n{lines}") catch mistake {
-    expect mistake.line == line
-    expect mistake.message.contains(words)
-    return
+type Stitches = u16 where it > 0
+
+test "any plan that's written out reads back the same" (
+  verse: (Stitches, Stitches),
+  cloth: (Stitches, Stitches),
+  bands: [(SmallStrip, u16, u16); 3],
+) {
+  var text =
+    "verse {verse.0} x {verse.1}\ncloth {cloth.0} x {cloth.1}\nthread a red\nthread b green\n"
+  var borders = List<Border>()
+  for index, (small, one_end, other_end) in bands {
+    strip = small.strip()
+    gap = Gap { least: min(one_end, other_end), most: max(one_end, other_end) }
+    text.add("gap {gap.least}-{gap.most}\nband Number {index}\n")
+    for row in strip.rows { text.add("  {text_of(row)}\n") }
+
+    if has_no_stitches(strip) {
+      expect parse(text) fails Mistake {
+        message: "this band has no stitches. Indent its rows below it",
+        ..,
+      }
+
+      return
+    }
+
+    borders.push(Border { name: "Number {index}", strip, gap })
   }
 
-  panic("the plan was accepted")
+  plan = parse(text)
+  expect plan.verse == Extent { across: verse.0, down: verse.1 }
+  expect plan.cloth == Extent { across: cloth.0, down: cloth.1 }
+  expect plan.borders == borders
 }
 
-fn has_no_stitches(strip: Strip) -> Bool {
-  strip.rows.all(row => row.all(square => square is none))
+test "a plan needs a verse, a cloth and a band" {
+  expect_mistake("cloth 9x9\nband\n r", none, "no verse")
+  expect_mistake("verse 1x1\nband\n r", none, "no cloth")
+  expect_mistake("verse 1x1\ncloth 9x9", none, "no band")
 }
+
+test "a damaged plan is read or refused, without a panic" (position: u16, letter: Char) {
+  var letters = example.char_list()
+  letters[Int(position) % letters.size] = letter
+  _ = parse(letters.map(each_letter => "{each_letter}").join("")) catch _ { return }
+}
+
+// Settings
 
 test "a mistake in a setting is reported with its line" {
   size = each("", "5", "5 x", "0 x 5", "5 x 0", "-1 x 5", "5 x 65536", "5 x 5 x 5", "5.5 x 5")
@@ -77,13 +137,7 @@ test "a mistake in a thread is reported with its line" {
   expect_mistake("thread g transparent", 2, "transparent")
 }
 
-test "a mistake in a band is reported with its line" {
-  expect_mistake("band\nr.r", 3, "indent it")
-  expect_mistake("band\n r\ngap 1\n r", 5, "has to follow a band")
-  expect_mistake("band\n r.\n r", 4, "this row is 1 wide, but the first row of its band is 2")
-  expect_mistake("band\n rg", 3, "\"g\" isn't")
-  expect_mistake(each("band", "band\n ..", "band\nband\n r"), 2, "no stitches")
-}
+// Corner lines (rule 4 in NOTES.md)
 
 test "a corner is for the next band only, before or after its gap" {
   (words, wish) = each(
@@ -172,50 +226,14 @@ test "a corner is granted, unless it has an isolated stitch that another would a
   }
 }
 
-test "a plan needs a verse, a cloth and a band" {
-  expect_mistake("cloth 9x9\nband\n r", none, "no verse")
-  expect_mistake("verse 1x1\nband\n r", none, "no cloth")
-  expect_mistake("verse 1x1\ncloth 9x9", none, "no band")
-}
+// Rows and comments (rules 6 and 7 in NOTES.md)
 
-test "a damaged plan is read or refused, without a panic" (position: u16, letter: Char) {
-  var letters = example.char_list()
-  letters[Int(position) % letters.size] = letter
-  _ = parse(letters.map(each_letter => "{each_letter}").join("")) catch _ { return }
-}
-
-type Stitches = u16 where it > 0
-
-test "any plan that's written out reads back the same" (
-  verse: (Stitches, Stitches),
-  cloth: (Stitches, Stitches),
-  bands: [(SmallStrip, u16, u16); 3],
-) {
-  var text =
-    "verse {verse.0} x {verse.1}\ncloth {cloth.0} x {cloth.1}\nthread a red\nthread b green\n"
-  var borders = List<Border>()
-  for index, (small, one_end, other_end) in bands {
-    strip = small.strip()
-    gap = Gap { least: min(one_end, other_end), most: max(one_end, other_end) }
-    text.add("gap {gap.least}-{gap.most}\nband Number {index}\n")
-    for row in strip.rows { text.add("  {text_of(row)}\n") }
-
-    if has_no_stitches(strip) {
-      expect parse(text) fails Mistake {
-        message: "this band has no stitches. Indent its rows below it",
-        ..,
-      }
-
-      return
-    }
-
-    borders.push(Border { name: "Number {index}", strip, gap })
-  }
-
-  plan = parse(text)
-  expect plan.verse == Extent { across: verse.0, down: verse.1 }
-  expect plan.cloth == Extent { across: cloth.0, down: cloth.1 }
-  expect plan.borders == borders
+test "a mistake in a band is reported with its line" {
+  expect_mistake("band\nr.r", 3, "indent it")
+  expect_mistake("band\n r\ngap 1\n r", 5, "has to follow a band")
+  expect_mistake("band\n r.\n r", 4, "this row is 1 wide, but the first row of its band is 2")
+  expect_mistake("band\n rg", 3, "\"g\" isn't")
+  expect_mistake(each("band", "band\n ..", "band\nband\n r"), 2, "no stitches")
 }
 
 // How a stitcher might type a row, and the line that they might put above it.
@@ -288,10 +306,11 @@ test "every row is in its strip, lined up as drawn, or else the first that slipp
   for first_careless in 6..=27 { expect_read_as_drawn(bands, first_careless) }
 }
 
-// Every text of up to `count` of these pieces.
-fn texts_of(pieces: [Str], count: Int) -> List<Text> {
-  if count == 0 { return [""] }
-  [""] + texts_of(pieces, count - 1).flat_map(rest => pieces.map(first => first + rest))
+test "wrong indentation is told before the row's other faults, and after those above it" {
+  indent = each(" ", "   ", "\t", "\t\t")
+  expect_mistake("band\n  r.\n{indent}{each("r", "r..", "q.", "q")}", 4, "indent this row exactly")
+  expect_mistake("band\n  q.\n{indent}r.", 3, "\"q\" isn't")
+  expect_mistake("band\n  r.\n  r\n{indent}r.", 4, "this row is 1 wide")
 }
 
 test "a line that starts with # changes nothing, unless it could be a row of its band" {
@@ -327,16 +346,7 @@ test "a line that starts with # changes nothing, unless it could be a row of its
   }
 }
 
-test "wrong indentation is told before the row's other faults, and after those above it" {
-  indent = each(" ", "   ", "\t", "\t\t")
-  expect_mistake("band\n  r.\n{indent}{each("r", "r..", "q.", "q")}", 4, "indent this row exactly")
-  expect_mistake("band\n  q.\n{indent}r.", 3, "\"q\" isn't")
-  expect_mistake("band\n  r.\n  r\n{indent}r.", 4, "this row is 1 wide")
-}
-
-const every_setting = [
-  "title Ours", "verse 9x9", "cloth 99x99", "thread g green", "gap 2", "corner 1",
-]
+// A band with no stitches
 
 test "a band that a setting ends before its rows is mended by doing as the message says" {
   (setting, aside) = (each(every_setting), each(Aside.all).typed)
@@ -378,6 +388,8 @@ test "a line that isn't a setting is told at its own line, even in a band with n
   line = each("r.", "..", "gaps 2", "Gap 2", "bands")
   expect_mistake("band\n{rows}{line}", 3 + rows.count("\n"), "isn't a setting")
 }
+
+// White space
 
 // All of Unicode's white space but the line feed, and the spaces that have no width.
 const white_space_codes = "0009 000B 000C 000D 0020 0085 00A0 1680 2000 2001 2002 2003 2004 2005 "
