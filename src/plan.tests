@@ -189,6 +189,12 @@ test "a corner needs a band of its own" {
   expect_mistake("band\n r\ncorner 1\n r", 5, "has to follow a band")
 }
 
+test "an isolated stitch is told after a mistake in the line that ends its band, but no later one" {
+  band = "corner 2 rightward\nband\n .....\n rrr..\n ....."
+  expect_mistake("{band}\ngap x", 7, "expected gap")
+  expect_mistake("{band}\n{each("", "gap 1\ngap x", "band\n q", "gap 1")}", 2, "isolated stitch")
+}
+
 test "a corner is granted, unless it has an isolated stitch that another would avoid" (
   small: SmallStrip,
   direction: Direction?,
@@ -443,4 +449,18 @@ test "any unusual space that's refused as indentation, or in a setting's name, i
   }
 
   expect_mistake("gap{space}2", 2, code)
+}
+
+test "ASCII's white space indents a row and pads a value, but only a space or a tab ends a word" {
+  head = "verse 1x1\ncloth 9x9\nthread r red\n"
+  pad = each(" ", "\t", "\r", "\u{c}")
+  expect parse("{head}gap {pad}1{pad}-{pad}2\nband {pad}Rule\n{pad}r")
+    == parse("{head}gap 1-2\nband Rule\n r")
+  expect_mistake("gap{each("\r", "\u{c}")}2", 2, "isn't a setting")
+  expect_mistake("gap \u{a0}2", 2, "expected gap")
+}
+
+test "any white space may end a # line that could be a row, even a thread after a space" {
+  ending = each("", "\u{a0}", " \u{a0}", "\u{3000}\u{a0}\t")
+  expect_mistake("thread # tan\nthread \u{a0} tan\nband\n r.\n#.{ending}", 6, "indent it")
 }
