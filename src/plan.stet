@@ -1,11 +1,11 @@
 // Reads the stitcher's plan: the verse, the cloth, the threads and the border strips. README.md
 // describes the format.
 import colors { Color }
-import unicode
 import ./corners { Wish }
 import ./fitting { Border, Gap }
 import ./frame { Extent }
 import ./strip { Direction, Strip, ThreadId }
+import ./white_space { code_of, first_word, is_white }
 
 // `letter` stands for the thread in a strip's rows.
 pub data Thread { letter: Char, color: Color, name: Text }
@@ -104,54 +104,27 @@ fn Reader.read_line(edit self, line: Str) {
     )
   }
 
-  if line[0].is_space() {
-    @read_row(trim_end_where(line, letter => is_white(letter) and not @has_thread(letter)))
+  (indent, _) = white_space.split_indent(line)
+  if indent.is_empty() {
+    @read_setting(white_space.trim_end(line))
   } else {
-    @read_setting(trim_end_where(line, is_white))
+    @read_row(white_space.trim_end_except(line, letter => @has_thread(letter)))
   }
 }
 
-// Any kind of white space, even one with no width. Str's `trim` only knows ASCII's.
-fn is_white(letter: Char) -> Bool { "{letter}".is_blank() }
-
-fn trim_end_where(text: Str, is_dropped: fn(Char) -> Bool) -> Str {
-  unicode.split_suffix_where(text, is_dropped).0
-}
-
-fn code_of(letter: Char) -> Text { "U+{Int(letter).hex(4).upper_ascii()}" }
-
-// Returns a sentence to add to a message, if `text` has a space that only looks like an ordinary
-// one.
-fn about_odd_space(text: Str) -> Text {
-  odd = text.chars.first_where(letter => is_white(letter) and letter is not ' ' | '\t')
-    else return ""
-  ". {code_of(odd)} isn't an ordinary space"
-}
-
-// Whether the line has only dots and threads, apart from any kind of white space at its end.
 fn Reader.looks_like_row(self, line: Str) -> Bool {
-  var at = 0
-  for letter in line.chars {
-    if letter != '.' and not @has_thread(letter) { break }
-    at += letter.utf8_size()
-  }
-
-  line[at..].is_blank()
+  white_space.trim_end(line).chars.all(letter => letter == '.' or @has_thread(letter))
 }
 
 fn Reader.has_thread(self, letter: Char) -> Bool { @threads.any(thread => thread.letter == letter) }
 
 fn Reader.mistake(self, message: Str) -> Mistake { Mistake { line: @line, message } }
 
-fn first_word(text: Str) -> (Str, Str) {
-  end = text.find_in(ascii_set(" \t")) else text.size
-  (text[..end], text[end..].trim())
-}
-
 fn Reader.read_setting(edit self, line: Str) {
   (word, rest) = first_word(line)
   setting = Setting.from_name(word) else fail @mistake(
-    "\"{word}\" isn't a setting. If it's a row of a band, indent it{about_odd_space(word)}"
+    "\"{word}\" isn't a setting. If it's a row of a band, indent it"
+      + white_space.about_odd_space(word)
   )
 
   // The band's line is above this one, so it's told before any mistake here.
@@ -213,7 +186,9 @@ fn Reader.bad_corner(self) -> Mistake {
 }
 
 // A u16 is over 100 meters of cloth, and keeps all the arithmetic on sizes far from overflowing.
-fn read_stitches(text: Str) -> Size? { try u16.of(try text.trim().parse_digits(10)) }
+fn read_stitches(text: Str) -> Size? {
+  try u16.of(try white_space.trim_padding(text).parse_digits(10))
+}
 
 fn read_extent(text: Str) -> Extent? {
   (first, second) = text.cut('x')
@@ -264,15 +239,15 @@ fn Reader.read_row(edit self, line: Str) {
     fail @mistake("an indented line is a row, and has to follow a band line")
   }
 
-  indent = line[..line.size - line.trim_start().size]
+  (indent, picture) = white_space.split_indent(line)
   if @band?.indent is some(first) and first != indent {
     fail @mistake(
       "indent this row exactly as the first row of its band. An empty square is a dot"
-        + about_odd_space(unicode.split_prefix_where(line, is_white).0)
+        + white_space.about_odd_indent(line)
     )
   }
 
-  letters = line.trim_start().char_list()
+  letters = picture.char_list()
   if @band is some(band) and band.rows.is_empty() { band.check_column(letters.size) }
 
   row = letters.map(letter => @thread_of(letter))
