@@ -27,12 +27,15 @@ const default_band_gap = Gap { least: 1, most: 5 }
 // The word that a setting's line starts with.
 type Setting = title | verse | cloth | thread | gap | corner | band
 
+// What a setting gave, and the line to blame if it can't be used.
+type Given<T> { line: Int, value: T }
+
 // A band whose rows are still being read. `line` is where it began.
 type OpenBand {
   line: Int,
   name: Text,
   gap: Gap,
-  corner: (Int, Wish)?,  // with its line
+  corner: Given<Wish>?,
   indent: Text? = none,  // the white space before each of its rows, once it has one
   rows: List<List<ThreadId?>> = [],
 }
@@ -44,16 +47,16 @@ type Reader {
   cloth: Extent? = none,
   threads: List<Thread> = [],
   borders: List<Border> = [],
-  next_gap: (Int, Gap)? = none,      // with its line
-  next_corner: (Int, Wish)? = none,  // likewise
+  next_gap: Given<Gap>? = none,
+  next_corner: Given<Wish>? = none,
   band: OpenBand? = none,
 }
   claim if @verse is some(verse) { verse.across > 0 and verse.down > 0 }
   claim every border in @borders { has_threads(border.strip.rows, @threads.size) }
   claim if @band is some(band) { has_threads(band.rows, @threads.size) }
   claim every border in @borders { has_usable_corner(border) }
-  claim if @band is some(band) and band.corner is some((_, wish)) and band.rows.size > 0 {
-    wish.column < band.rows[0].size
+  claim if @band is some(band) and band.corner is some(corner) and band.rows.size > 0 {
+    corner.value.column < band.rows[0].size
   }
 
 spec fn has_usable_corner(border: Border) -> Bool {
@@ -120,6 +123,8 @@ fn Reader.has_thread(self, letter: Char) -> Bool { @threads.any(thread => thread
 
 fn Reader.mistake(self, message: Str) -> Mistake { Mistake { line: @line, message } }
 
+fn Reader.given<T>(self, take value: T) -> Given<T> { Given { line: @line, value } }
+
 fn Reader.read_setting(edit self, line: Str) {
   (word, rest) = first_word(line)
   setting = Setting.from_name(word) else fail @mistake(
@@ -136,8 +141,8 @@ fn Reader.read_setting(edit self, line: Str) {
     :verse => @verse = read_extent(rest) else fail @bad_size("verse 61 x 43")
     :cloth => @cloth = read_extent(rest) else fail @bad_size("cloth 140 x 120")
     :thread => @read_thread(rest)
-    :gap => @next_gap = (@line, read_gap(rest) else fail @mistake("expected gap 2, or gap 2-6"))
-    :corner => @next_corner = (@line, read_corner(rest) else fail @bad_corner())
+    :gap => @next_gap = @given(read_gap(rest) else fail @mistake("expected gap 2, or gap 2-6"))
+    :corner => @next_corner = @given(read_corner(rest) else fail @bad_corner())
     :band => @open_band(rest)
   }
 
@@ -230,7 +235,7 @@ fn Reader.read_thread(edit self, text: Str) {
 fn Reader.open_band(edit self, name: Str) {
   @close_band()
   usual = if @borders.is_empty() { default_verse_gap } else { default_band_gap }
-  gap = @next_gap.take().map(((_, given)) => given) else usual
+  gap = @next_gap.take()?.value else usual
   @band = OpenBand { line: @line, name, gap, corner: @next_corner.take() }
 }
 
@@ -263,7 +268,7 @@ fn Reader.read_row(edit self, line: Str) {
 
 // The corner's line is above the rows, so this is told before any mistake in them.
 fn OpenBand.check_column(self, width: Size) {
-  (line, wish) = @corner else return
+  Given { line, value: wish } = @corner else return
   if wish.column >= width {
     message = "there's no column {wish.column + 1}, as the first row of its band is {width} wide"
     fail Mistake { line, message }
@@ -284,26 +289,26 @@ fn Reader.close_band(edit self) {
 
   // allow(slow-guard): it goes through the rows once for each band
   strip = Strip { rows: band.rows }
-  corner = band.corner.map(((line, wish)) => usable_wish(line, wish, strip))
+  corner = band.corner.map(given => usable_wish(given, strip))
   @borders.push(Border { name, strip, gap: band.gap, corner })
 }
 
 // Rule 4 in NOTES.md outranks a wish. The stitcher is told so, and not just given another corner.
-fn usable_wish(line: Int, wish: Wish, strip: Strip) -> Wish {
-  other = corners.overruling(strip, wish) else return wish
+fn usable_wish(given: Given<Wish>, strip: Strip) -> Wish {
+  other = corners.overruling(strip, given.value) else return given.value
   message = "this corner would have an isolated stitch. "
     + "The nearest with none is \"corner {other.column + 1} {other.direction}\""
-  fail Mistake { line, message }
+  fail Mistake { line: given.line, message }
 }
 
 fn Reader.finish(edit self) -> Plan {
   @close_band()
   unused = [
-    @next_gap.map(((line, _)) => (line, "gap")),
-    @next_corner.map(((line, _)) => (line, "corner")),
+    @next_gap.map(gap => Given { line: gap.line, value: Setting.gap }),
+    @next_corner.map(corner => Given { line: corner.line, value: Setting.corner }),
   ]
-  if unused.filter_map(setting => setting).min() is some((line, word)) {
-    fail Mistake { line, message: "no band follows this {word}" }
+  if unused.filter_map(given => given).min_by(given => given.line) is some(first) {
+    fail Mistake { line: first.line, message: "no band follows this {first.value}" }
   }
 
   verse = @verse else fail missing("verse")
