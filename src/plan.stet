@@ -239,31 +239,30 @@ fn Reader.open_band(edit self, name: Str) {
   @band = OpenBand { line: @line, name, gap, corner: @next_corner.take() }
 }
 
-fn Reader.read_row(edit self, line: Str) {
-  if @band is none {
-    fail @mistake("an indented line is a row, and has to follow a band line")
-  }
+fn Reader.read_row(edit self, text: Str) {
+  edit band = @band else fail @mistake("an indented line is a row, and has to follow a band line")
+  band.add_row(@line, text, @threads)
+}
 
-  (indent, picture) = white_space.split_indent(line)
-  if @band?.indent is some(first) and first != indent {
-    fail @mistake(
-      "indent this row exactly as the first row of its band. An empty square is a dot"
-        + white_space.about_odd_indent(line)
-    )
+fn OpenBand.add_row(edit self, line: Int, text: Str, threads: [Thread]) {
+  (indent, picture) = white_space.split_indent(text)
+  if @indent is some(first) and first != indent {
+    message = "indent this row exactly as the first row of its band. An empty square is a dot"
+      + white_space.about_odd_indent(text)
+    fail Mistake { line, message }
   }
 
   letters = picture.char_list()
-  if @band is some(band) and band.rows.is_empty() { band.check_column(letters.size) }
+  if @rows.is_empty() { @check_column(letters.size) }
 
-  row = letters.map(letter => @thread_of(letter))
-  edit band = @band else panic("a band is open")
-  if band.rows.first() is some(first) and first.size != row.size {
+  row = letters.map(letter => read_square(line, letter, threads))
+  if @rows.first() is some(first) and first.size != row.size {
     message = "this row is {row.size} wide, but the first row of its band is {first.size}"
-    fail Mistake { line: @line, message }
+    fail Mistake { line, message }
   }
 
-  band.indent = indent
-  band.rows.push(row)
+  @indent = indent
+  @rows.push(row)
 }
 
 // The corner's line is above the rows, so this is told before any mistake in them.
@@ -275,11 +274,11 @@ fn OpenBand.check_column(self, width: Size) {
   }
 }
 
-fn Reader.thread_of(self, letter: Char) -> ThreadId? {
+fn read_square(line: Int, letter: Char, threads: [Thread]) -> ThreadId? {
   if letter == '.' { return none }
-  if @threads.find_where(thread => thread.letter == letter) is some(id) { return id }
+  if threads.find_where(thread => thread.letter == letter) is some(id) { return id }
   unseen = if is_white(letter) { ". It's the white space {code_of(letter)}" } else { "" }
-  fail @mistake("\"{letter}\" isn't a dot, or a thread that's given above{unseen}")
+  fail Mistake { line, message: "\"{letter}\" isn't a dot, or a thread that's given above{unseen}" }
 }
 
 fn Reader.close_band(edit self) {
