@@ -34,7 +34,7 @@ type Given<T> { line: Int, value: T }
 type OpenBand {
   line: Int,
   name: Text,
-  gap: Gap,
+  gap: Gap?,
   corner: Given<Wish>?,
   indent: Text? = none,  // the white space before each of its rows, once it has one
   rows: List<List<ThreadId?>> = [],
@@ -55,9 +55,11 @@ type Reader {
   claim every border in @borders { has_threads(border.strip.rows, @threads.size) }
   claim if @band is some(band) { has_threads(band.rows, @threads.size) }
   claim every border in @borders { has_usable_corner(border) }
-  claim if @band is some(band) and band.corner is some(corner) and band.rows.size > 0 {
-    corner.value.column < band.rows[0].size
-  }
+  claim if @band is some(band) { band.has_corner_column() }
+
+spec fn OpenBand.has_corner_column(self) -> Bool {
+  if @corner is some(corner) and @rows.size > 0 { corner.value.column < @rows[0].size }
+}
 
 spec fn has_usable_corner(border: Border) -> Bool {
   if border.corner is some(wish) { wish.can_be_met(border.strip) }
@@ -132,8 +134,8 @@ fn Reader.read_setting(edit self, line: Str) {
       + white_space.about_odd_space(word)
   )
 
-  // The band's line is above this one, so it's told before any mistake here.
-  if @band is some(band) and setting is not :band { band.check_ended_by(setting, @line) }
+  // The band above is told first if it has no stitches, but its corner is only judged afterward.
+  ended = @end_band(setting)
   if @has_read(setting) { fail @mistake("{word} is given twice") }
 
   match setting {
@@ -146,26 +148,7 @@ fn Reader.read_setting(edit self, line: Str) {
     :band => @open_band(rest)
   }
 
-  if setting is not :band { @close_band() }
-}
-
-fn OpenBand.check_ended_by(self, setting: Setting, setting_line: Int) {
-  // A setting just below a band line was probably meant for that band, whose rows are still to
-  // come.
-  if @rows.is_empty() {
-    message =
-      "this band has no stitches, since the {setting} setting on line {setting_line} ends it. "
-        + "Move that setting above the band line"
-    fail Mistake { line: @line, message }
-  }
-
-  @check_has_stitches()
-}
-
-fn OpenBand.check_has_stitches(self) {
-  if @rows.all(row => row.all(square => square is none)) {
-    fail Mistake { line: @line, message: "this band has no stitches. Indent its rows below it" }
-  }
+  if ended is some(band) { @add_border(band) }
 }
 
 fn Reader.has_read(self, setting: Setting) -> Bool {
@@ -233,10 +216,7 @@ fn Reader.read_thread(edit self, text: Str) {
 }
 
 fn Reader.open_band(edit self, name: Str) {
-  @close_band()
-  usual = if @borders.is_empty() { default_verse_gap } else { default_band_gap }
-  gap = @next_gap.take()?.value else usual
-  @band = OpenBand { line: @line, name, gap, corner: @next_corner.take() }
+  @band = OpenBand { line: @line, name, gap: @next_gap.take()?.value, corner: @next_corner.take() }
 }
 
 fn Reader.read_row(edit self, text: Str) {
@@ -281,15 +261,34 @@ fn read_square(line: Int, letter: Char, threads: [Thread]) -> ThreadId? {
   fail Mistake { line, message: "\"{letter}\" isn't a dot, or a thread that's given above{unseen}" }
 }
 
-fn Reader.close_band(edit self) {
-  band = @band.take() else return
-  band.check_has_stitches()
+// Takes the open band, if there is one, and refuses it if it has no stitches. `ended_by` is the
+// setting on this line, or none at the end of the plan.
+fn Reader.end_band(edit self, ended_by: Setting?) -> OpenBand? {
+  band = try @band.take()
+  if band.rows.any(row => row.any(square => square is not none)) { return band }
+
+  // A setting just below a band line was probably meant for that band, whose rows are still to
+  // come.
+  message = if band.rows.is_empty() and ended_by is some(setting) and setting is not :band {
+    "this band has no stitches, since the {setting} setting on line {@line} ends it. "
+      + "Move that setting above the band line"
+  } else {
+    "this band has no stitches. Indent its rows below it"
+  }
+
+  fail Mistake { line: band.line, message }
+}
+
+fn Reader.add_border(edit self, take band: OpenBand) {
+  proved require has_threads(band.rows, @threads.size), band.has_corner_column()
+
   name = if band.name.is_empty() { "Band {@borders.size + 1}" } else { band.name }
+  usual_gap = if @borders.is_empty() { default_verse_gap } else { default_band_gap }
 
   // allow(slow-guard): it goes through the rows once for each band
   strip = Strip { rows: band.rows }
   corner = band.corner.map(given => usable_wish(given, strip))
-  @borders.push(Border { name, strip, gap: band.gap, corner })
+  @borders.push(Border { name, strip, gap: band.gap else usual_gap, corner })
 }
 
 // Rule 4 in NOTES.md outranks a wish. The stitcher is told so, and not just given another corner.
@@ -301,7 +300,7 @@ fn usable_wish(given: Given<Wish>, strip: Strip) -> Wish {
 }
 
 fn Reader.finish(edit self) -> Plan {
-  @close_band()
+  if @end_band(none) is some(band) { @add_border(band) }
   unused = [
     @next_gap.map(gap => Given { line: gap.line, value: Setting.gap }),
     @next_corner.map(corner => Given { line: corner.line, value: Setting.corner }),
