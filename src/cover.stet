@@ -2,6 +2,7 @@
 import markup
 import ./drawing { Section }
 import ./frame { Extent, Frame }
+import ./lettering { worst_case_width }
 import ./paging { Page, PageSize }
 import ./plan { Plan, Thread }
 import ./sheet
@@ -21,7 +22,7 @@ const max_map_height = 450
 pub fn draw(plan: Plan, frame: Frame, size: PageSize, pages: [Page]) -> Text {
   map = page_map(frame.size(), size, pages)
   key = thread_key(plan.threads, paging.totals(pages, plan.threads.size))
-  bands = drawing.band_notes(plan, frame, sheet.text_width)
+  bands = drawing.band_notes(plan, frame, worst_case_width)
   key_top = map.height + section_gap
   bands_top = key_top + key.height + section_gap
   scale = min(
@@ -73,7 +74,7 @@ fn thread_key(threads: [Thread], totals: [Int]) -> Section {
   for id, thread in threads {
     if totals[id] == 0 { continue }
     y += line_height
-    width = max(width, 200 + sheet.text_width(thread.name, 13))
+    width = max(width, 200 + worst_case_width(thread.name, 13))
     lines.push(symbols.place(id, 0, y - 11))
     lines.push(
       "<rect x='20' y='{y - 11}' width='24' height='12' fill='{thread.color}' stroke='black' stroke-width='.6'/>"

@@ -3,6 +3,7 @@ import markup
 import ./chart { Stitch }
 import ./frame { Extent, Frame }
 import ./grid { View }
+import ./lettering { likely_width }
 import ./notes
 import ./plan { Plan, Thread }
 import ./symbols { square }
@@ -31,7 +32,7 @@ pub fn draw(plan: Plan, frame: Frame) -> Text {
   top = heading(plan, size)
   key = thread_key(plan.threads, totals)
   key_top = grid_top + size.down * square + margin
-  bands = band_notes(plan, frame, text_width)
+  bands = band_notes(plan, frame, likely_width)
   width = 2 * margin + max(size.across * square, max(top.width, key.width + bands.width))
   height = key_top + max(key.height, bands.height) + margin
   definitions = List.filled_by(plan.threads.size, id => symbols.define(id, plan.threads[id].color))
@@ -60,16 +61,11 @@ pub fn draw(plan: Plan, frame: Frame) -> Text {
   page.xml()
 }
 
-// A generous guess, since the reader's font isn't known.
-fn text_width(text: Str, font_size: Int) -> Int {
-  text.char_list().sum(letter => if Int(letter) < 0x1100 { 2 } else { 3 }) * font_size / 3
-}
-
 fn heading(plan: Plan, size: Extent) -> Section {
   sizes = "{size} stitches, on cloth of {plan.cloth}"
   Section {
     content: "<text font-family='serif' font-size='26'>{plan.title}</text><text y='24'>{sizes}</text>",
-    width: max(text_width(plan.title, 26), text_width(sizes, 13)),
+    width: max(likely_width(plan.title, 26), likely_width(sizes, 13)),
     height: 24,
   }
 }
@@ -88,7 +84,7 @@ fn verse_panel(frame: Frame) -> Html {
   width = frame.verse.across * square
   height = frame.verse.down * square
   words = "Verse, {frame.verse}"
-  label: Html = if text_width(words, 20) <= width and height >= 3 * square {
+  label: Html = if likely_width(words, 20) <= width and height >= 3 * square {
     "<text x='{x + width / 2}' y='{y + height / 2 + 7}' text-anchor='middle' font-family='serif' font-style='italic' font-size='20'>{words}</text>"
   } else {
     ""
@@ -103,7 +99,7 @@ fn thread_key(threads: [Thread], totals: [Int]) -> Section {
   for id, thread in threads {
     if totals[id] == 0 { continue }
     y += line_height
-    width = max(width, 170 + text_width(thread.name, 13))
+    width = max(width, 170 + likely_width(thread.name, 13))
     lines.push(symbols.place(id, 0, y - 11))
     lines.push(key_line(y, totals[id], thread.name))
   }
