@@ -1,10 +1,9 @@
 // Draws the pages' cover: a map of the pages, the key of threads and the bands' notes.
 import markup
-import ./drawing { Section }
 import ./frame { Extent, Frame }
-import ./lettering { worst_case_width }
+import ./legend { Section }
 import ./paging { Page, PageSize }
-import ./plan { Plan, Thread }
+import ./plan { Plan }
 import ./sheet
 import ./symbols
 
@@ -12,7 +11,6 @@ const body_top = 84
 const body_width = sheet.width - 2 * sheet.margin
 const body_height = sheet.height - body_top - sheet.margin
 const section_gap = 36
-const line_height = 20
 
 // Each page is a small sheet on the map, however little it owns, so that its number has room.
 const tile_width = 57
@@ -21,8 +19,8 @@ const max_map_height = 450
 
 pub fn draw(plan: Plan, frame: Frame, size: PageSize, pages: [Page]) -> Text {
   map = page_map(frame.size(), size, pages)
-  key = thread_key(plan.threads, paging.totals(pages, plan.threads.size))
-  bands = drawing.band_notes(plan, frame, worst_case_width)
+  key = legend.thread_key(plan.threads, paging.totals(pages, plan.threads.size), :cover)
+  bands = legend.band_notes(plan, frame, :cover)
   key_top = map.height + section_gap
   bands_top = key_top + key.height + section_gap
   scale = min(
@@ -39,7 +37,7 @@ pub fn draw(plan: Plan, frame: Frame, size: PageSize, pages: [Page]) -> Text {
     </g>
     """
   definitions = List.filled_by(plan.threads.size, id => symbols.define_black(id))
-  sheet.draw(plan.title, "{frame.size()} stitches, on cloth of {plan.cloth}", definitions, content)
+  sheet.draw(plan.title, legend.caption(plan, frame), definitions, content)
 }
 
 fn page_map(whole: Extent, size: PageSize, pages: [Page]) -> Section {
@@ -66,28 +64,4 @@ fn page_map(whole: Extent, size: PageSize, pages: [Page]) -> Section {
     width: body_width,
     height: 10 + drawn_height,
   }
-}
-
-// Lists the threads that are used, each with its symbol, color, number of stitches and name.
-fn thread_key(threads: [Thread], totals: [Int]) -> Section {
-  var lines: List<Html> = ["<text font-weight='bold'>Threads</text>\n"], y = 0, width = 300
-  for id, thread in threads {
-    if totals[id] == 0 { continue }
-    y += line_height
-    width = max(width, 200 + worst_case_width(thread.name, 13))
-    lines.push(symbols.place(id, 0, y - 11))
-    lines.push(
-      "<rect x='20' y='{y - 11}' width='24' height='12' fill='{thread.color}' stroke='black' stroke-width='.6'/>"
-    )
-    lines.push(key_line(y, totals[id], thread.name))
-  }
-
-  y += line_height
-  lines.push(key_line(y, totals.sum(), "in all"))
-  Section { content: "{lines}", width, height: y }
-}
-
-fn key_line(y: Int, total: Int, name: Str) -> Html {
-  count = total.with_noun("stitch", "stitches")
-  "<text x='180' y='{y}' text-anchor='end'>{count}</text><text x='200' y='{y}'>{name}</text>\n"
 }

@@ -1,26 +1,22 @@
 // Draws the chart as SVG: a heading, the grid of symbols, the key of threads and the notes.
 import markup
 import ./chart { Stitch }
-import ./frame { Extent, Frame }
+import ./frame { Frame }
 import ./grid { View }
+import ./legend { Section }
 import ./lettering { likely_width }
-import ./notes
-import ./plan { Plan, Thread }
+import ./plan { Plan }
 import ./symbols { square }
 
 const margin = 48
 const grid_top = 112
-const line_height = 20
-
-// A piece of the page, and how far it goes to the right and down.
-pub data Section { content: Html, width: Int, height: Int }
 
 pub fn draw(plan: Plan, frame: Frame) -> Text {
   // The symbols are made from the whole frame's list, and the key from that same list's counts.
   // - Writing them as SVG is only tested.
-  claim stitch_symbols called and thread_key called
+  claim stitch_symbols called and legend.thread_key called
   claim before stitch_symbols(drawn, listed) { drawn == frame and listed == chart.stitches(frame) }
-  claim before thread_key(threads, counts) {
+  claim before legend.thread_key(threads, counts, _) {
     threads == plan.threads and counts.size == threads.size and every id in 0..threads.size {
       counts[id] == chart.stitches(frame).count(stitch => stitch.thread == id)
     }
@@ -29,10 +25,10 @@ pub fn draw(plan: Plan, frame: Frame) -> Text {
   stitches = chart.stitches(frame)
   totals = chart.totals(stitches, plan.threads.size)
   size = frame.size()
-  top = heading(plan, size)
-  key = thread_key(plan.threads, totals)
+  top = heading(plan, frame)
+  key = legend.thread_key(plan.threads, totals, :chart)
   key_top = grid_top + size.down * square + margin
-  bands = band_notes(plan, frame, likely_width)
+  bands = legend.band_notes(plan, frame, :chart)
   width = 2 * margin + max(size.across * square, max(top.width, key.width + bands.width))
   height = key_top + max(key.height, bands.height) + margin
   definitions = List.filled_by(plan.threads.size, id => symbols.define(id, plan.threads[id].color))
@@ -61,8 +57,8 @@ pub fn draw(plan: Plan, frame: Frame) -> Text {
   page.xml()
 }
 
-fn heading(plan: Plan, size: Extent) -> Section {
-  sizes = "{size} stitches, on cloth of {plan.cloth}"
+fn heading(plan: Plan, frame: Frame) -> Section {
+  sizes = legend.caption(plan, frame)
   Section {
     content: "<text font-family='serif' font-size='26'>{plan.title}</text><text y='24'>{sizes}</text>",
     width: max(likely_width(plan.title, 26), likely_width(sizes, 13)),
@@ -91,43 +87,4 @@ fn verse_panel(frame: Frame) -> Html {
   }
 
   "<rect id='verse' x='{x}' y='{y}' width='{width}' height='{height}' fill='#f3ecdc' fill-opacity='.85' stroke='#8a7a5c' stroke-dasharray='6 3'/>{label}"
-}
-
-// Lists the threads that are used, each with its symbol and its number of stitches.
-fn thread_key(threads: [Thread], totals: [Int]) -> Section {
-  var lines: List<Html> = ["<text font-weight='bold'>Threads</text>\n"], y = 0, width = 300
-  for id, thread in threads {
-    if totals[id] == 0 { continue }
-    y += line_height
-    width = max(width, 170 + likely_width(thread.name, 13))
-    lines.push(symbols.place(id, 0, y - 11))
-    lines.push(key_line(y, totals[id], thread.name))
-  }
-
-  y += line_height
-  lines.push(key_line(y, totals.sum(), "in all"))
-  Section { content: "{lines}", width, height: y }
-}
-
-fn key_line(y: Int, total: Int, name: Str) -> Html {
-  count = total.with_noun("stitch", "stitches")
-  "<text x='150' y='{y}' text-anchor='end'>{count}</text><text x='170' y='{y}'>{name}</text>\n"
-}
-
-// `measure` gives the width of a text at a size of font.
-pub fn band_notes(plan: Plan, frame: Frame, measure: fn(Str, Int) -> Int) -> Section {
-  var lines: List<Html> = ["<text font-weight='bold'>Bands, from the verse outward</text>\n"]
-  var y = 0, width = 0
-  for index, border in plan.borders {
-    y += line_height
-    width = max(width, measure(border.name, 13))
-    lines.push("<text y='{y}'>{border.name}</text>\n")
-    for note in notes.about_band(frame, index) {
-      y += 15
-      width = max(width, 16 + measure(note, 11))
-      lines.push("<text x='16' y='{y}' font-size='11' fill='#6b6258'>{note}</text>\n")
-    }
-  }
-
-  Section { content: "{lines}", width, height: y }
 }

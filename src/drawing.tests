@@ -2,6 +2,7 @@
 import ./corners { Wish }
 import ./cover
 import ./fitting { Border, Gap }
+import ./frame { Extent }
 import ./paging
 import ./reading { between, number }
 import ./sketch { SmallStrip, read_and_fit }
