@@ -1,6 +1,6 @@
 // Draws the chart as SVG: a heading, the grid of symbols, the key of threads and the notes.
 import markup
-import ./chart { Stitch }
+import ./chart
 import ./frame { Frame }
 import ./grid { View }
 import ./legend { Section }
@@ -14,8 +14,11 @@ const grid_top = 112
 pub fn draw(plan: Plan, frame: Frame) -> Text {
   // The symbols are made from the whole frame's list, and the key from that same list's counts.
   // - Writing them as SVG is only tested.
-  claim stitch_symbols called and legend.thread_key called
-  claim before stitch_symbols(drawn, listed) { drawn == frame and listed == chart.stitches(frame) }
+  claim symbols.place_stitches called and legend.thread_key called
+  claim before symbols.place_stitches(drawn, shown, listed) {
+    drawn == frame and shown.left == 0 and shown.top == 0 and listed == chart.stitches(frame)
+  }
+
   claim before legend.thread_key(threads, counts, _) {
     threads == plan.threads and counts.size == threads.size and every id in 0..threads.size {
       counts[id] == chart.stitches(frame).count(stitch => stitch.thread == id)
@@ -43,7 +46,7 @@ pub fn draw(plan: Plan, frame: Frame) -> Text {
     <g transform='translate({margin} {grid_top})'>
     <rect width='{size.across * square}' height='{size.down * square}' fill='#fffdf6'/>
     <g id='stitches'>
-    {stitch_symbols(frame, stitches)}</g>
+    {symbols.place_stitches(frame, frame.area(), stitches)}</g>
     {view.rule(frame.area())}
     {verse_panel(frame)}
     </g>
@@ -66,19 +69,10 @@ fn heading(plan: Plan, frame: Frame) -> Section {
   }
 }
 
-fn stitch_symbols(frame: Frame, stitches: [Stitch]) -> List<Html> {
-  stitches.map(stitch => {
-    column = stitch.x + frame.reach.across
-    row = stitch.y + frame.reach.down
-    symbols.place(stitch.thread, column * square, row * square)
-  })
-}
-
 fn verse_panel(frame: Frame) -> Html {
-  x = frame.reach.across * square
-  y = frame.reach.down * square
-  width = frame.verse.across * square
-  height = frame.verse.down * square
+  verse = frame.verse_area()
+  (x, y) = (verse.left * square, verse.top * square)
+  (width, height) = (frame.verse.across * square, frame.verse.down * square)
   words = "Verse, {frame.verse}"
   label: Html = if likely_width(words, 20) <= width and height >= 3 * square {
     "<text x='{x + width / 2}' y='{y + height / 2 + 7}' text-anchor='middle' font-family='serif' font-style='italic' font-size='20'>{words}</text>"

@@ -105,6 +105,11 @@ pub fn Frame.area(self) -> Area {
   Area { left: 0, top: 0, right: size.across, bottom: size.down }
 }
 
+pub fn Frame.verse_area(self) -> Area {
+  (left, top) = (@reach.across, @reach.down)
+  Area { left, top, right: left + @verse.across, bottom: top + @verse.down }
+}
+
 // Returns the bare cloth between the band at `index` and the band, or the opening, inside it.
 pub fn Frame.gap(self, index: Size) -> Extent {
   band = @bands[index]

@@ -1,6 +1,6 @@
 // Draws one page of the chart, to stitch from.
 import markup
-import ./chart { Stitch }
+import ./chart
 import ./frame { Area, Frame }
 import ./grid { View }
 import ./paging { Page, PageSize }
@@ -27,7 +27,7 @@ pub fn draw(title: Str, frame: Frame, size: PageSize, pages: [Page], index: Size
     <g transform='translate({grid_left} {grid_top})'>
     <g id='overlap' fill='#d4d4d4'>{shading(view, owned)}</g>
     <g id='stitches' transform='scale({view.side / F64(square)})'>
-    {stitch_symbols(frame, shown, stitches)}</g>
+    {symbols.place_stitches(frame, shown, stitches)}</g>
     {view.rule(frame.area())}
     {verse_outline(view, frame)}
     <g id='adjoining' text-anchor='middle' font-size='12'>{adjoining(view, owned, pages)}</g>
@@ -53,18 +53,8 @@ fn shading(view: View, owned: Area) -> List<Html> {
   shaded
 }
 
-fn stitch_symbols(frame: Frame, shown: Area, stitches: [Stitch]) -> List<Html> {
-  stitches.map(stitch => {
-    column = stitch.x + frame.reach.across - shown.left
-    row = stitch.y + frame.reach.down - shown.top
-    symbols.place(stitch.thread, column * square, row * square)
-  })
-}
-
 fn verse_outline(view: View, frame: Frame) -> Html {
-  (left, top) = (frame.reach.across, frame.reach.down)
-  verse = Area { left, top, right: left + frame.verse.across, bottom: top + frame.verse.down }
-  path = view.outline(verse)
+  path = view.outline(frame.verse_area())
   if path.is_empty() { return "" }
   "<path id='verse' d='{path}' fill='none' stroke='black' stroke-width='2' stroke-dasharray='6 3'/>"
 }

@@ -1,5 +1,6 @@
 // These tests read the finished pages back, and check what a stitcher would see.
 import colors
+import ./chart { Stitch }
 import ./reading { between, decimal, number, tags }
 import ./sketch { SmallFrame, read_and_fit, ring, two_rings }
 

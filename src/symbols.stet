@@ -1,6 +1,8 @@
 // The chart's symbols. Each fills a square of 12 by 12, in its thread's color or in plain black.
 import colors { Color }
 import markup
+import ./chart { Stitch }
+import ./frame { Area, Frame }
 
 pub const square = 12
 
@@ -59,6 +61,15 @@ pub fn define_black(index: Size) -> Html {
 }
 
 pub fn place(index: Size, x: Int, y: Int) -> Html { "<use href='#t{index}' x='{x}' y='{y}'/>\n" }
+
+// Places each stitch's symbol, measuring from the top left corner of `shown`.
+pub fn place_stitches(frame: Frame, shown: Area, stitches: [Stitch]) -> List<Html> {
+  stitches.map(stitch => {
+    column = stitch.x + frame.reach.across - shown.left
+    row = stitch.y + frame.reach.down - shown.top
+    place(stitch.thread, column * square, row * square)
+  })
+}
 
 test "every thread has its own symbol" {
   marks = List.filled_by(100, index => mark(index, colors.rgb(0, 0, 0)).into_text())
