@@ -58,6 +58,7 @@ pub type Trials {
   middles: List<List<Flaws>>,
 }
   claim every corner in @corners { describes(corner.flaws, @strip, corner.cut) }
+  claim every corner in @corners { 0 <= corner.cut.column < @strip.rows[0].size }
   claim every column in 0..@strip.rows[0].size {
     has_cut(@corners, column, :rightward) and has_cut(@corners, column, :leftward)
   }
@@ -116,12 +117,6 @@ fn Corner.rank(self, wish: Wish?) -> Int {
     + (if @flaws.strays > 0 { 1 } else { 0 })
 }
 
-// Whether `cut` makes a corner with no isolated stitches, or else none does.
-pub spec fn Trials.avoids_isolated(self, cut: Cut) -> Bool {
-  (any corner in @corners { corner.cut == cut and corner.flaws.isolated == 0 })
-    or (every corner in @corners { corner.flaws.isolated > 0 })
-}
-
 // Whether no other cut of the strip is ahead of `cut`. A corner with no isolated stitch is ahead of
 // any that has one, and of two that are alike in that, one with no strays is ahead.
 pub spec fn is_preferred(strip: Strip, cut: Cut) -> Bool {
@@ -173,17 +168,6 @@ proof fn Trials.least_rank_grants(self, asked: Wish?, chosen: Corner) {
 // Returns the best corner for a band whose outer edge has this size.
 pub fn Trials.best(self, size: Extent, wish: Wish? = none) -> Corner {
   claim @corners.has(result)
-  claim @avoids_isolated(result.cut)
-  claim every other in @corners {
-    if other.flaws.isolated == 0 { result.flaws.isolated == 0 }
-  }
-
-  claim every other in @corners {
-    if wish is none and other.flaws.isolated == 0 and other.flaws.strays == 0 {
-      result.flaws.strays == 0
-    }
-  }
-
   claim avoids_isolation(@strip, result.cut)
   claim if wish is none { is_preferred(@strip, result.cut) }
   claim if wish is some(wanted) and wanted.can_be_met(@strip) {

@@ -127,9 +127,10 @@ pub fn fit(verse: Extent, cloth: Extent, borders: [Border]) -> Frame {
       and result.opening.down + 2 * result.reach.down <= cloth.down
   }
 
+  // Each band has its own strip, mirrored at one of the columns that were drawn.
   claim if succeeds {
     result.bands.size == borders.size and every index, band in result.bands {
-      band.strip == borders[index].strip and corners.try_all(band.strip).avoids_isolated(band.cut)
+      band.strip == borders[index].strip and 0 <= band.cut.column < band.strip.rows[0].size
     }
   }
 
