@@ -145,11 +145,13 @@ pub spec fn avoids_isolation(strip: Strip, cut: Cut) -> Bool {
 }
 
 // Any cut at all, in any repeat, has the flaws of one that was tried.
-proof fn Trials.was_tried(self, cut: Cut) {
-  claim any corner in @corners { describes(corner.flaws, @strip, cut) }
-
-  first = Cut { ..cut, column: cut.column.floor_mod(@strip.rows[0].size) }
-  isolation.cuts_repeat(@strip, cut, first)
+proof fn Trials.tried_every_cut(self) {
+  claim every cut: Cut {
+    any corner in @corners { describes(corner.flaws, @strip, cut) }
+  } by {
+    first = Cut { ..cut, column: cut.column.floor_mod(@strip.rows[0].size) }
+    isolation.cuts_repeat(@strip, cut, first)
+  }
 }
 
 proof fn Trials.least_rank_grants(self, asked: Wish?, chosen: Corner) {
@@ -174,12 +176,7 @@ pub fn Trials.best(self, size: Extent, wish: Wish? = none) -> Corner {
     is_granted(@strip, wanted, result.cut)
   }
 
-  prove every cut: Cut {
-    any corner in @corners { describes(corner.flaws, @strip, cut) }
-  } by {
-    @was_tried(cut)
-  }
-
+  proof @tried_every_cut()
   chosen = @corners.min_by(corner => (corner.rank(wish), @penalty(corner, size)))
     else panic("a strip has at least one column")
   proof @least_rank_grants(wish, chosen)
@@ -199,12 +196,7 @@ pub fn overruling(strip: Strip, wish: Wish) -> Cut? {
   }
 
   trials = try_all(strip)
-  prove every cut: Cut {
-    any corner in trials.corners { describes(corner.flaws, strip, cut) }
-  } by {
-    trials.was_tried(cut)
-  }
-
+  proof trials.tried_every_cut()
   others = trials.corners.filter(corner => corner.flaws.isolated == 0)
   others.min_by(corner => (corner.cut.column - wish.column).abs())?.cut
 }
