@@ -1,6 +1,7 @@
 // Reads the stitcher's plan: the verse, the cloth, the threads and the border strips. README.md
 // describes the format.
 import colors { Color }
+import unicode
 import ./corners { Wish }
 import ./fitting { Border, Gap }
 import ./frame { Extent }
@@ -109,16 +110,17 @@ fn Reader.read_line(edit self, line: Str) {
     )
   }
 
-  (indent, _) = white_space.split_indent(line)
-  if indent.is_empty() {
-    @read_setting(white_space.trim_end(line))
-  } else {
+  if white_space.is_indented(line) {
     @read_row(white_space.trim_end_except(line, letter => @has_thread(letter)))
+  } else {
+    @read_setting(white_space.trim_end(line))
   }
 }
 
+// Whether the line has only dots and threads, apart from any white space at its end.
 fn Reader.looks_like_row(self, line: Str) -> Bool {
-  white_space.trim_end(line).chars.all(letter => letter == '.' or @has_thread(letter))
+  (_, rest) = unicode.split_prefix_where(line, letter => letter == '.' or @has_thread(letter))
+  rest.is_blank()
 }
 
 fn Reader.has_thread(self, letter: Char) -> Bool { @threads.any(thread => thread.letter == letter) }

@@ -23,6 +23,8 @@ pub fn trim_end(line: Str) -> Str { trim_end_except(line, _ => false) }
 
 pub fn trim_padding(text: Str) -> Str { text.trim_chars(padding) }
 
+pub fn is_indented(line: Str) -> Bool { line.get(0) is some(first) and padding.has(first) }
+
 // Returns the padding at the start of `line`, and the rest.
 pub fn split_indent(line: Str) -> (Str, Str) {
   end = line.bytes.skip(0, padding)
