@@ -112,9 +112,16 @@ pub fn Trials.penalty(self, corner: Corner, size: Extent) -> Int {
 // A corner of a lower rank always wins, whatever that does to the middles of the sides. A wish
 // counts for more than strays, but for less than isolated stitches (rule 4 in NOTES.md).
 fn Corner.rank(self, wish: Wish?) -> Int {
-  (if @flaws.isolated > 0 { 4 } else { 0 })
-    + (if wish is some(wanted) and not wanted.allows(@cut) { 2 } else { 0 })
-    + (if @flaws.strays > 0 { 1 } else { 0 })
+  defies_wish = wish is some(wanted) and not wanted.allows(@cut)
+  worst_first([@flaws.isolated > 0, defies_wish, @flaws.strays > 0])
+}
+
+// Returns a rank in which each fault outweighs all of those after it. A tuple would sort the same
+// way, but makes the search about 3% slower.
+fn worst_first(faults: [Bool; 3]) -> Int {
+  var rank = 0
+  for has_fault in faults { rank = 2 * rank + Int(has_fault) }
+  rank
 }
 
 // Whether no other cut of the strip is ahead of `cut`. A corner with no isolated stitch is ahead of
